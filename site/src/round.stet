@@ -1,0 +1,73 @@
+// A round is a shuffled deck of windows, half of them empty, and the answers given so far.
+import random
+import ./staircase { Outcome, Staircase, Strength, brightest }
+
+pub const bow_count = 18
+pub const window_count = 2 * bow_count
+
+// An empty window has a strength too, which is the one that its bow would have had.
+pub data Answer { outcome: Outcome, strength: Strength }
+
+pub type Round { deck: List<Bool>, staircase: Staircase, pub readonly answers: List<Answer> }
+  // Half of the windows have a bow, and each answer is judged by the window that it was about.
+  claim @deck.size == window_count and @deck.count(has_bow => has_bow) == bow_count
+  claim @answers.size <= window_count
+  claim every i, answer in @answers { answer.outcome.has_bow == @deck[i] }
+  // The bow grows fainter only after two right answers in a row.
+  claim every i in 1..@answers.size {
+    if @answers[i].strength < @answers[i - 1].strength { ends_in_two_right(@answers[..i]) }
+  }
+  claim if @answers.last() is some(last) and @staircase.strength() < last.strength {
+    ends_in_two_right(@answers)
+  }
+  claim if @staircase.run is some(outcome) { @answers.last()?.outcome == outcome }
+  // Nobody sees a fainter bow until they've said both yes and no.
+  claim @staircase.strength() == brightest
+    or (@answers.any(a => a.outcome == :found) and @answers.any(a => a.outcome == :dismissed))
+
+spec fn ends_in_two_right(answers: [Answer]) -> Bool {
+  answers.size >= 2
+    and answers[answers.size - 1].outcome.is_right()
+    and answers[answers.size - 2].outcome.is_right()
+}
+
+pub fn Round.new(seed: Int) -> Round {
+  claim result.answers.is_empty()
+
+  var deck = List.filled(bow_count, true) + List.filled(bow_count, false)
+  var rng = random.new(seed)
+  rng.shuffle(edit deck)
+  Round { deck, staircase: Staircase(), answers: [] }
+}
+
+pub fn Round.is_over(self) -> Bool { @answers.size == window_count }
+
+// The strength of the next bow to be shown.
+pub fn Round.strength(self) -> Strength { @staircase.strength() }
+
+// The strength of the bow in the window that's waiting for an answer, or none if it has no bow.
+pub fn Round.bow(self) -> Strength? {
+  if not @is_over() and @deck[@answers.size] { @strength() } else { none }
+}
+
+// The strength of the bow that was in this window, or none if it was empty.
+pub fn Answer.bow(self) -> Strength? {
+  if @outcome.has_bow { @strength } else { none }
+}
+
+// An answer that comes after the last window is ignored.
+pub fn Round.answer(edit self, said_yes: Bool) {
+  claim if old @is_over() {
+    identical(self, old self)
+  } else {
+    @answers.size == old @answers.size + 1
+      and @answers[..@answers.size - 1] == old @answers
+      and @answers[@answers.size - 1].bow() == old @bow()
+      and @answers[@answers.size - 1].outcome.said_yes == said_yes
+  }
+
+  if @is_over() { return }
+  outcome = Outcome.of(@deck[@answers.size], said_yes)
+  @answers.push(Answer { outcome, strength: @staircase.strength() })
+  @staircase.record(outcome)
+}

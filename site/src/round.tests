@@ -1,0 +1,18 @@
+test "half of the windows are empty, and a round ends after the last" (seed: Int) {
+  var round = Round(seed)
+  for _ in 0..40 { round.answer(true) }
+  expect round.is_over() and round.bow() is none
+  expect round.answers.count(answer => answer.outcome == :found) == 18
+  expect round.answers.count(answer => answer.outcome == :imagined) == 18
+}
+
+test "the same answer to every window leaves the bow at its brightest" (seed: Int, reply: Bool) {
+  var round = Round(seed)
+  while not round.is_over() { round.answer(reply) }
+  expect round.answers.all(answer => answer.strength == 24)
+}
+
+test "any window may have a bow, and is as likely to as not" {
+  decks = List.filled_by(400, seed => Round(seed).deck)
+  for i in 0..window_count { expect 160 < decks.count(deck => deck[i]) < 240 }
+}
