@@ -2,7 +2,7 @@
 import random
 import ./staircase { Outcome, Staircase, Strength, brightest }
 
-pub const bow_count = 18
+pub const bow_count = 20
 pub const window_count = 2 * bow_count
 
 // An empty window has a strength too, which is the one that its bow would have had.
@@ -41,6 +41,14 @@ pub fn Round.new(seed: Int) -> Round {
 }
 
 pub fn Round.is_over(self) -> Bool { @answers.size == window_count }
+
+// By the end, half of the answers were about a bow.
+pub proof fn half_were_bows(round: Round) {
+  require round.is_over()
+  claim round.answers.count(answer => answer.outcome.has_bow) == bow_count
+
+  prove round.answers.map(answer => answer.outcome.has_bow) == round.deck
+}
 
 // The strength of the next bow to be shown.
 pub fn Round.strength(self) -> Strength { @staircase.strength() }

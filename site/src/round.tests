@@ -1,9 +1,9 @@
 test "half of the windows are empty, and a round ends after the last" (seed: Int) {
   var round = Round(seed)
-  for _ in 0..40 { round.answer(true) }
+  for _ in 0..45 { round.answer(true) }
   expect round.is_over() and round.bow() is none
-  expect round.answers.count(answer => answer.outcome == :found) == 18
-  expect round.answers.count(answer => answer.outcome == :imagined) == 18
+  expect round.answers.count(answer => answer.outcome == :found) == 20
+  expect round.answers.count(answer => answer.outcome == :imagined) == 20
 }
 
 test "the same answer to every window leaves the bow at its brightest" (seed: Int, reply: Bool) {

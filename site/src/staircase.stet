@@ -2,7 +2,7 @@
 // back up after any mistake, so it settles near the edge of someone's sight.
 
 pub const brightest = 24
-const last_rung = 8
+const last_rung = 7
 
 // The most that a bow changes a pixel's red, green or blue, each of which runs from 0 to 255.
 pub type Strength = Int where 1 <= it <= brightest
@@ -11,13 +11,12 @@ type Rung = Int where 0 <= it <= last_rung
 // The eye judges by ratios, so each rung is about two thirds of the one above.
 table strength_at(rung: Rung) -> Strength {
   0    => brightest
-  1    => 16
-  2    => 11
-  3    => 8
-  4    => 6
-  5    => 4
-  6    => 3
-  7    => 2
+  1    => 14
+  2    => 9
+  3    => 6
+  4    => 4
+  5    => 3
+  6    => 2
   else => 1
 }
 

@@ -1,0 +1,80 @@
+import random
+
+// Plays a round as someone who sees three bows in four at `sight`, and who says yes at the rate
+// `eagerness` when they see nothing. Their curve is logistic, unlike the one that's fitted.
+fn watch(seed: Int, sight: F64, eagerness: F64) -> Assessment {
+  var round = Round(seed), rng = random.stream(seed, 1)
+  while not round.is_over() {
+    odds = 3.0 * (F64(round.bow() else 0) / sight).powi(4)
+    sees = rng.chance(odds / (1.0 + odds))
+    round.answer(sees or rng.chance(eagerness))
+  }
+
+  assess(round)
+}
+
+fn crowd(sight: F64, eagerness: F64) -> List<Assessment> {
+  List.filled_by(200, seed => watch(seed, sight, eagerness))
+}
+
+const blind = 1e9
+
+test "someone who is always right reaches the faintest bows" {
+  var round = Round(1)
+  while not round.is_over() { round.answer(round.bow() is not none) }
+  result = assess(round)
+  expect result.tally == Tally { found: 20, missed: 0, imagined: 0, dismissed: 20 }
+  expect result.verdict == :sharp and result.score >= 90
+}
+
+test "the same answer to every window scores nothing" (seed: Int) {
+  expect watch(seed, blind, 1.0) == Assessment {
+    tally: Tally { found: 20, missed: 0, imagined: 20, dismissed: 0 },
+    limit: none,
+    score: 0,
+    verdict: :eager,
+  }
+
+  expect watch(seed, blind, 0.0) == Assessment {
+    tally: Tally { found: 0, missed: 20, imagined: 0, dismissed: 20 },
+    limit: none,
+    score: 0,
+    verdict: :cautious,
+  }
+}
+
+test "the limit is close to a simulated watcher's real one" {
+  sight = each(2.0, 4.0, 8.0, 14.0)
+  ratios = crowd(sight, 0.05).filter_map(result => result.limit).map(l => F64(l) / 10.0 / sight)
+
+  // The rung above 2 is 3, which is exactly the limit of someone who found only one bow of 2.
+  expect ratios.count(ratio => 0.66 < ratio <= 1.5) >= 180
+  expect 0.85 < ratios.sorted()[ratios.size / 2] < 1.15
+}
+
+test "guessing blindly doesn't score well, at any rate of saying yes" {
+  results = crowd(blind, each(0.1, 0.3, 0.5, 0.7, 0.9))
+  expect results.all(result => result.score < good_score)
+  expect results.count(result => result.score == 0) >= 190
+}
+
+test "the same eyes are called sharp when careful, and eager when not" {
+  expect crowd(2.5, 0.02).count(result => result.verdict == :sharp) >= 180
+  expect crowd(2.5, 0.6).count(result => result.verdict == :eager) >= 180
+  expect crowd(10.0, 0.02).count(result => result.verdict == :steady) >= 180
+}
+
+test "a score follows the limit, less 6% for each imagined bow" {
+  expect [score_of(240, 0), score_of(49, 0), score_of(10, 0)] == [20, 60, 100]
+  expect [score_of(10, 1), score_of(49, 2), score_of(10, 17)] == [94, 52, 0]
+}
+
+test "each verdict starts where it says" {
+  fair = Tally { found: 15, missed: 5, imagined: 6, dismissed: 14 }
+  expect verdict_of(fair, 40, 60) == :sharp and verdict_of(fair, 40, 59) == :steady
+  expect verdict_of(Tally { ..fair, imagined: 7, dismissed: 13 }, 40, 30) == :eager
+
+  lost = Tally { found: 5, missed: 15, imagined: 2, dismissed: 18 }
+  expect verdict_of(lost, none, 0) == :unclear
+  expect verdict_of(Tally { ..lost, imagined: 1, dismissed: 19 }, none, 0) == :cautious
+}

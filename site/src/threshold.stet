@@ -1,0 +1,49 @@
+// Fits a psychometric curve to a round's answers. This only proposes a threshold, and scoring.stet
+// decides whether the answers bear it out.
+import ./round { Answer }
+
+// Anyone blinks, or presses the wrong key, now and then.
+const lapse_rate = 0.03
+const steepness = 2.5
+
+// The thresholds that are tried run from 1 to 40, each 4% above the one before.
+const candidates: List<F64> = List.filled_by(95, i => (1.04).powi(i))
+
+// The chance of really seeing a bow. It's three in four at the threshold.
+pub fn chance_of_seeing(strength: F64, threshold: F64) -> F64 {
+  1.0 - (0.25).pow((strength / threshold).pow(steepness))
+}
+
+// The strength at which three bows in four are really seen. Each candidate is weighted by how well
+// it explains the answers.
+pub fn fit(answers: [Answer]) -> F64 {
+  guessing = guess_rate(answers)
+  var total_weight = 0.0, weighted_logs = 0.0
+  for threshold in candidates {
+    weight = likelihood(answers, threshold, guessing)
+    total_weight += weight
+    weighted_logs += weight * threshold.ln()
+  }
+
+  (weighted_logs / total_weight).exp()
+}
+
+// The empty windows show how often someone says yes when there's nothing to see. Half a yes is
+// added, since a few empty windows can't show that they never do.
+fn guess_rate(answers: [Answer]) -> F64 {
+  imagined = answers.count(answer => answer.outcome == :imagined)
+  empty = answers.count(answer => not answer.outcome.has_bow)
+  (F64(imagined) + 0.5) / (F64(empty) + 1.0)
+}
+
+fn likelihood(answers: [Answer], threshold: F64, guessing: F64) -> F64 {
+  var product = 1.0
+  for answer in answers {
+    strength = answer.bow() else continue
+    seeing = chance_of_seeing(F64(strength), threshold)
+    yes = (1.0 - lapse_rate) * (seeing + (1.0 - seeing) * guessing)
+    product *= if answer.outcome.said_yes { yes } else { 1.0 - yes }
+  }
+
+  product
+}
