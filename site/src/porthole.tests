@@ -1,0 +1,35 @@
+fn changes_at(porthole: Porthole, shown: [u8], x: Int, y: Int) -> List<Int> {
+  first = 3 * (y * side + x)
+  List.filled_by(3, channel => Int(shown[first + channel]) - porthole.plain.bytes[first + channel])
+}
+
+test "even the faintest bow changes thousands of pixels inside the circle that's shown" {
+  porthole = Porthole(7, each(0..4))
+  shown = porthole.pixels(1)
+  var changed = 0
+  for y in 0..side {
+    for x in 0..side {
+      is_inside = F64(x - side / 2).hypot(F64(y - side / 2)) < F64(side / 2)
+      if is_inside and changes_at(porthole, shown, x, y) != [0, 0, 0] { changed += 1 }
+    }
+  }
+
+  expect changed > 10_000
+  expect porthole.pixels(none) == porthole.plain.bytes
+}
+
+test "a bow is red outside and blue inside, bends down, and leaves the rest of the sky alone" {
+  crossing = Crossing { x: 144, y: 144, out_x: 0, out_y: -unit }
+  porthole = Porthole { ..Porthole(7, 0), crossing }
+  shown = porthole.pixels(24)
+  expect changes_at(porthole, shown, 144, 144 - 26)[0] >= 23
+  expect changes_at(porthole, shown, 144, 144 + 19)[2] >= 23
+  expect changes_at(porthole, shown, 244, 154)[1] == 24
+  expect changes_at(porthole, shown, 144, 40) == [0, 0, 0]
+}
+
+test "a window's cloud comes back the same, and differs from every other's" {
+  expect Porthole(7, 3) == Porthole(7, 3)
+  expect Porthole(7, 3).plain != Porthole(7, 4).plain
+  expect Porthole(7, 3).plain != Porthole(8, 3).plain
+}
