@@ -17,7 +17,7 @@ pub type Clouds { billows: Noise, eddies: Noise, warmth: Noise, rosiness: Noise 
 
 pub fn Clouds.new(seed: u64) -> Clouds {
   Clouds {
-    billows: Noise { grid_spacing: 260.0, seed, octaves: 6, gain: 0.56 },
+    billows: Noise { grid_spacing: 260.0, seed, octaves: 6, gain: 0.52 },
     eddies: Noise { grid_spacing: 150.0, seed: seed +% 1 },
     warmth: Noise { grid_spacing: 120.0, seed: seed +% 2 },
     rosiness: Noise { grid_spacing: 90.0, seed: seed +% 3 },
