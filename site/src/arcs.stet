@@ -68,3 +68,6 @@ pub fn along_of(x: F64, y: F64) -> F64 {
 }
 
 pub fn nearest_place(x: F64, y: F64) -> Degrees { along_of(x, y).round().to_int_clamped(0, span) }
+
+// How many degrees a bow is turned clockwise from level at a place.
+pub fn tilt_at(place: Int) -> F64 { F64(place) + foot_angle - 90.0 }

@@ -1,0 +1,65 @@
+import test_tabs { BrowserTab, css, open_tab }
+
+with test_tabs
+
+const sky = css(".markers")
+
+fn start_following() -> BrowserTab {
+  tab = open_tab("/")
+  tab.click("Follow the bows")
+  tab
+}
+
+fn place(tab: BrowserTab) -> Text { tab.texts(css("output")).join("") }
+
+test "a drag moves the marker along the bow, and a pointer that's only passing doesn't" {
+  tab = start_following()
+  tab.point_at(sky, 300.0, 330.0)
+  expect place(tab) == "0°"
+  tab.pointer_down()
+  expect place(tab) == "29°"
+  tab.point_at(sky, 600.0, 40.0)
+  tab.pointer_up()
+  tab.point_at(sky, 900.0, 330.0)
+  expect place(tab) == "74°"
+  expect tab.attribute(css(".held"), "transform") == "translate(600 170) rotate(0)"
+}
+
+test "a touch that's interrupted leaves the marker where it was, on a small screen too" {
+  tab = start_following()
+  tab.resize(390, 800)
+  tab.finger_down(sky, 900.0, 330.0)
+  tab.cancel_touch()
+  tab.point_at(sky, 300.0, 330.0)
+  expect place(tab) == "119°"
+}
+
+test "each bow has to be marked, so a double click can't skip the second" {
+  tab = start_following()
+  expect tab.is_disabled("It ends here")
+  tab.type("Place on the inner bow", "90")
+  tab.double_click("It ends here")
+  expect tab.is_visible("Follow the outer bow") and tab.is_disabled("It ends here")
+  expect place(tab) == "0°"
+}
+
+test "going back keeps both marks" {
+  tab = start_following()
+  tab.type("Place on the inner bow", "90")
+  tab.click("It ends here")
+  tab.type("Place on the outer bow", "74")
+  tab.click("Back")
+  expect place(tab) == "90°"
+  expect tab.attribute(css(".placed"), "transform") == "translate(600 72) rotate(0)"
+}
+
+test "the keyboard alone can mark both bows" {
+  tab = start_following()
+  for _ in 0..2 {
+    tab.press("right")
+    expect place(tab) == "1°"
+    tab.press("enter")
+  }
+
+  expect tab.is_visible("Now for the windows")
+}

@@ -1,0 +1,35 @@
+// The wide sky and its hills, with room for other layers on top.
+import browser
+import ./arcs { height, width }
+import ./canvas
+import ./land { Land }
+import ./watch
+
+pub view Stage(children: view()) {
+  <div class="stage" key={watch.storm}>
+    if watch.scene is some(scene) {
+      <canvas
+        class="sky"
+        width={width}
+        height={height}
+        role="img"
+        aria-label="Two rainbows rise on the left, and fade into cloud"
+        on.mount={canvas.put(element, scene.shown)}
+      ></canvas>
+    }
+    <Land storm={watch.storm}/>
+    children()
+  </div>
+}
+
+// A marker stands this far from the middle of a bow, so that it never hides any color.
+const clearance = 36.0
+
+// Two arrowheads that point at one place on a bow, from either side of it.
+pub view Marker(bow: arcs.Bow, place: Int, ...g) {
+  live point = arcs.point_at(F64(place), bow.radius)
+
+  <g transform="translate({@point.x.round()} {@point.y.round()}) rotate({arcs.tilt_at(place)})" ...>
+    <path d="M 0 {-clearance} l -8 -26 l 8 5 l 8 -5 Z M 0 {clearance} l -8 26 l 8 -5 l 8 5 Z"/>
+  </g>
+}

@@ -1,0 +1,40 @@
+// The state of one watch, from its storm to its report.
+import worker
+import ./arcs { Bow, Degrees }
+import ./panorama
+
+pub type Phase = welcome | following(Bow) | briefing
+
+// The wide sky's pixels, without and with its bows.
+pub data Scene { plain: List<u8>, shown: List<u8> }
+
+// The storm's number seeds everything that's computed for it.
+pub var storm = Random.below(1_000_000)
+pub var phase = Phase.welcome
+pub var scene: Scene? = none
+
+// How far each bow has been followed. A bow has no entry until its marker has been moved.
+pub var marks = Map<Bow, Degrees>()
+
+// The sky takes about half a second, so it's painted off the page's own thread.
+task paint_scene {
+  restart on @storm
+
+  number = @storm
+  @scene = await worker.run(() => {
+    plain = panorama.plain(number)
+    Scene { plain, shown: panorama.with_bows(plain, number) }
+  })
+}
+
+pub fn follow(bow: Bow) { @phase = :following(bow) }
+
+pub fn move_mark(place: Degrees) {
+  if @phase is :following(bow) { @marks[bow] = place }
+}
+
+pub fn confirm_mark() {
+  if @phase is :following(bow) and @marks.has(bow) {
+    @phase = if bow == :inner { :following(:outer) } else { :briefing }
+  }
+}
