@@ -1,6 +1,8 @@
 // The page's frame, and which screen is in it.
 import icons { Icon }
+import widgets/shortcuts
 import ./following
+import ./looking
 import ./stage { Stage }
 import ./watch
 
@@ -9,11 +11,25 @@ const parts: List<Text> = ["Follow", "Look", "Reveal"]
 live current_part = match watch.phase {
   :welcome => -1
   :following(_) => 0
-  :briefing => 1
+  :briefing | :looking => 1
+  :report => 2
 }
 
 view Page() {
-  <div class="page">
+  var listener = shortcuts.Listener()
+
+  fn press(event: KeyEvent) {
+    if watch.phase != :looking { return }
+
+    // A key that's held down would answer window after window, unseen.
+    if event.repeat and event.key is "y" | "Y" | "n" | "N" | "Enter" {
+      event.prevent_default()
+    } else if @listener.press(event, looking.commands) is some(says_yes) {
+      watch.answer(says_yes)
+    }
+  }
+
+  <div class="page" on.keydown={press(event)}>
     <header class="masthead">
       <h1>"The Last of the Rainbow"</h1>
       <ol class="parts" aria-label="Progress">
@@ -23,11 +39,14 @@ view Page() {
           </li>
         }
       </ol>
+      <span class="storm-number">"Storm {watch.storm}"</span>
     </header>
     <main>
       match watch.phase {
         :welcome | :following(_) => <Outdoors/>
-        :briefing => <h2>"Now for the windows"</h2>
+        :briefing => <looking.Briefing/>
+        :looking => <looking.Question/>
+        :report => <h2>"That was the last window"</h2>
       }
     </main>
   </div>

@@ -20,6 +20,8 @@ table strength_at(rung: Rung) -> Strength {
   else => 1
 }
 
+pub fn strengths() -> List<Strength> { List.filled_by(last_rung + 1, rung => strength_at(rung)) }
+
 // The four ways that a window can be answered.
 pub table Outcome | has_bow: Bool | said_yes: Bool {
   found           | true          | true

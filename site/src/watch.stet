@@ -2,8 +2,9 @@
 import worker
 import ./arcs { Bow, Degrees }
 import ./panorama
+import ./round { Round }
 
-pub type Phase = welcome | following(Bow) | briefing
+pub type Phase = welcome | following(Bow) | briefing | looking | report
 
 // The wide sky's pixels, without and with its bows.
 pub data Scene { plain: List<u8>, shown: List<u8> }
@@ -15,6 +16,12 @@ pub var scene: Scene? = none
 
 // How far each bow has been followed. A bow has no entry until its marker has been moved.
 pub var marks = Map<Bow, Degrees>()
+
+pub var windows = Round(@storm)
+
+// Each window is shut for a moment before it opens. A second press can't answer one unseen, and its
+// cloud can't be compared with the last.
+pub live is_shut = open_window.running
 
 // The sky takes about half a second, so it's painted off the page's own thread.
 task paint_scene {
@@ -37,4 +44,21 @@ pub fn confirm_mark() {
   if @phase is :following(bow) and @marks.has(bow) {
     @phase = if bow == :inner { :following(:outer) } else { :briefing }
   }
+}
+
+pub fn start_looking() {
+  @phase = :looking
+  open_window()
+}
+
+pub fn answer(says_yes: Bool) {
+  if @phase != :looking or @is_shut { return }
+  @windows.answer(says_yes)
+  if @windows.is_over() { @phase = :report } else { open_window() }
+}
+
+action open_window() {
+  restart if running
+
+  await sleep(350ms)
 }

@@ -1,0 +1,42 @@
+// Steps that the page tests share.
+import test_tabs { BrowserTab, css, open_tab, wait }
+
+pub fn storm_of(tab: BrowserTab) -> Int {
+  digits = tab.texts(css(".storm-number")).join("").strip_prefix("Storm ") else panic("no storm")
+  digits.to_int() else panic("the storm has no number")
+}
+
+pub fn mark_bows(tab: BrowserTab, inner: Int, outer: Int) {
+  tab.click("Follow the bows")
+  tab.type("Place on the inner bow", "{inner}")
+  tab.click("It ends here")
+  tab.type("Place on the outer bow", "{outer}")
+  tab.click("It ends here")
+}
+
+pub fn open_first_window(tab: BrowserTab) {
+  tab.click("Open the first window")
+  wait(400ms)
+}
+
+pub fn at_first_window() -> BrowserTab {
+  tab = open_tab("/")
+  mark_bows(tab, 80, 60)
+  open_first_window(tab)
+  tab
+}
+
+// Answers, and waits for the next window to open.
+pub fn reply(tab: BrowserTab, says_yes: Bool) {
+  tab.press(if says_yes { "y" } else { "n" })
+  wait(400ms)
+}
+
+pub fn color_on_page(tab: BrowserTab, target: Str, x: Int, y: Int) -> List<Int> {
+  color = tab.color_at(target, F64(x) + 0.5, F64(y) + 0.5)
+  [color.r, color.g, color.b]
+}
+
+pub fn color_in(bytes: [u8], width: Int, x: Int, y: Int) -> List<Int> {
+  List.filled_by(3, channel => Int(bytes[3 * (y * width + x) + channel]))
+}

@@ -1,0 +1,105 @@
+// The second part of a watch, in which each window of cloud gets a yes or a no.
+import browser
+import widgets/shortcuts { Command, KeyCaps }
+import ./canvas
+import ./porthole { Porthole, side }
+import ./round { window_count }
+import ./staircase { Strength }
+import ./watch
+
+// Each command's id is the answer that it gives.
+pub const commands: List<Command<Bool>> = [
+  Command { id: true, label: "A bow", keys: "y" },
+  Command { id: false, label: "Only cloud", keys: "n" },
+]
+
+pub view Briefing() {
+  <section class="looking">
+    <hgroup>
+      <h2>"Now for the windows"</h2>
+      <p>
+        "You'll look through {window_count} of them, and half are empty. A bow can cross at any slant. "
+        "It gets fainter as you answer well, until you can't be sure. Say yes only if you see it."
+      </p>
+    </hgroup>
+    // The two examples share a cloud that isn't used in the round.
+    <div class="examples">
+      <figure>
+        <Pane number={window_count} bow={14} label="An example with a bow"/>
+        <figcaption>"A bow"</figcaption>
+      </figure>
+      <figure>
+        <Pane number={window_count} bow={none} label="An example with no bow"/>
+        <figcaption>"Only cloud"</figcaption>
+      </figure>
+    </div>
+    <div class="row">
+      <button class="ghost" on.click={watch.follow(:outer)}>"Back"</button>
+      <button class="primary" autofocus on.click={watch.start_looking()}>
+        "Open the first window"
+      </button>
+    </div>
+  </section>
+}
+
+pub view Question() {
+  live number = watch.windows.answers.size
+
+  <section class="looking">
+    <hgroup>
+      <h2>"Is there any bow in this window?"</h2>
+      <p role="status">"Window {@number + 1} of {window_count}"</p>
+    </hgroup>
+    <div class="eyepiece" class.shut={watch.is_shut}>
+      <Progress/>
+      <Pane key={@number} number={@number} bow={watch.windows.bow()} label="A window of cloud"/>
+    </div>
+    <div class="row answers">
+      for command in commands key command.id {
+        <button aria-label={command.label} on.click={watch.answer(command.id)}>
+          {command.label}<KeyCaps keys={command.keys}/>
+        </button>
+      }
+    </div>
+    <Ladder/>
+  </section>
+}
+
+view Pane(number: Int, bow: Strength?, label: Str) {
+  <canvas
+    class="pane"
+    width={side}
+    height={side}
+    role="img"
+    aria-label={label}
+    on.mount={canvas.put(element, Porthole(watch.storm, number).pixels(bow))}
+  ></canvas>
+}
+
+// A tick for each window, round the edge. It shows what was said, and never whether that was right.
+view Progress() {
+  <svg viewBox="-172 -172 344 344" aria-hidden="true">
+    for i in 0..window_count {
+      answer = watch.windows.answers.get(i)
+      <path
+        d="M 0 -157 v -11"
+        transform="rotate({360 * i / window_count})"
+        class.answered={answer is not none}
+        class.yes={answer?.outcome.said_yes else false}
+      />
+    }
+  </svg>
+}
+
+view Ladder() {
+  <div class="ladder">
+    <span id="ladder">"If there's a bow, its strength is"</span>
+    <ol aria-labelledby="ladder">
+      for strength in staircase.strengths() {
+        <li aria-current={if strength == watch.windows.strength() { "true" } else { "false" }}>
+          "{strength}"
+        </li>
+      }
+    </ol>
+  </div>
+}

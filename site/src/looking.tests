@@ -1,0 +1,88 @@
+import test_tabs { BrowserTab, css, open_tab, role, wait }
+import ./helpers { at_first_window, color_in, color_on_page, mark_bows, reply, storm_of }
+
+with test_tabs
+
+fn progress(tab: BrowserTab) -> Text { tab.texts(css("hgroup [role=status]")).join("") }
+
+fn strength_shown(tab: BrowserTab) -> Text {
+  tab.texts(css(".ladder [aria-current=true]")).join("")
+}
+
+// Reads from the canvas how much greener than the plain sky it is, where a bow would cross.
+fn strength_drawn(tab: BrowserTab, target: Str, porthole: Porthole) -> Int {
+  (x, y) = (porthole.crossing.x, porthole.crossing.y)
+  color_on_page(tab, target, x, y)[1] - color_in(porthole.plain.bytes, side, x, y)[1]
+}
+
+test "the examples show what their captions say" {
+  tab = open_tab("/")
+  mark_bows(tab, 80, 60)
+  porthole = Porthole(storm_of(tab), window_count)
+  expect strength_drawn(tab, role(:img, "An example with a bow"), porthole) == 14
+  expect strength_drawn(tab, role(:img, "An example with no bow"), porthole) == 0
+}
+
+test "the canvas holds the plain sky, or a bow of the stated strength, down to the faintest" {
+  set_time_limit(120s)
+  tab = at_first_window()
+  storm = storm_of(tab)
+  var drawn = List<Int>()
+  for number in 0..window_count {
+    porthole = Porthole(storm, number)
+    strength = strength_drawn(tab, css(".pane"), porthole)
+    expect strength == 0 or "{strength}" == strength_shown(tab)
+    expected = porthole.pixels(Strength.of(strength))
+    for y in 100..200 by 40 {
+      expect color_on_page(tab, css(".pane"), 150, y) == color_in(expected, side, 150, y)
+    }
+
+    drawn.push(strength)
+    reply(tab, strength > 0)
+  }
+
+  bows = drawn.filter(strength => strength > 0)
+  expect bows.size == 20 and bows.first() == 24 and bows.last() == 1
+  expect bows == bows.sorted().reversed()
+}
+
+test "saying yes again and again never makes the bow fainter" {
+  tab = at_first_window()
+  for _ in 0..10 {
+    tab.click("A bow")
+    wait(400ms)
+    expect strength_shown(tab) == "24"
+  }
+
+  reply(tab, false)
+  expect progress(tab) == "Window 12 of 40"
+  expect tab.count(css(".answered")) == 11 and tab.count(css(".answered.yes")) == 10
+}
+
+test "a double click answers one window" {
+  tab = at_first_window()
+  tab.double_click("Only cloud")
+  wait(1s)
+  expect progress(tab) == "Window 2 of 40" and tab.count(css(".answered.yes")) == 0
+}
+
+test "a key that's held down answers one window" {
+  key = each("y", "enter")
+  tab = at_first_window()
+  tab.focus("A bow")
+  tab.key_down(key)
+  wait(1s)
+  tab.key_repeat(key)
+  tab.key_up(key)
+  expect progress(tab) == "Window 2 of 40"
+}
+
+test "the keys answer nothing until a window is open" {
+  tab = open_tab("/")
+  mark_bows(tab, 80, 60)
+  tab.press("y")
+  tab.click("Open the first window")
+  tab.press("y")
+  wait(1s)
+  expect progress(tab) == "Window 1 of 40"
+}
