@@ -6,6 +6,7 @@
   color-scheme: dark;
   --background: #11141c;
   --card: #191d28;
+  --line: #2a3040;
   --gold: #f0cd85;
   --font-heading: "Iowan Old Style", "Palatino Linotype", Palatino, Georgia, serif;
 }
@@ -72,7 +73,7 @@ figcaption { margin-top: 0.6rem; text-align: center }
 .eyepiece .pane { width: 288px; transition: opacity 180ms }
 .eyepiece.shut .pane { opacity: 0; transition: none }
 .eyepiece svg { position: absolute; inset: 0; width: 100%; height: 100% }
-.eyepiece path { stroke: #2c3242; stroke-width: 3; stroke-linecap: round }
+.eyepiece path { stroke: var(--line); stroke-width: 3; stroke-linecap: round }
 .eyepiece .answered { stroke: #8b93a7 }
 .eyepiece .answered.yes { stroke: var(--gold) }
 
@@ -86,9 +87,55 @@ figcaption { margin-top: 0.6rem; text-align: center }
 .ladder { color: var(--muted-foreground); font-size: 0.875rem }
 .ladder ol { display: flex; gap: 0.25rem; margin: 0.4rem 0 0; padding: 0; list-style: none }
 .ladder li { width: 2rem; margin: 0; border-radius: 1rem; line-height: 1.6rem }
-.ladder [aria-current="true"] { background: #2c3242; color: var(--gold); font-weight: 600 }
+.ladder [aria-current="true"] { background: var(--line); color: var(--gold); font-weight: 600 }
+
+/* The report */
+
+.report { display: grid; grid-template-columns: minmax(0, 1fr); gap: 3rem; padding-top: 1rem }
+.report details p { max-width: 46rem; margin-top: 0.75rem; color: var(--muted-foreground) }
+.summary { display: grid; grid-template-columns: repeat(auto-fit, minmax(min(26rem, 100%), 1fr)); gap: 2rem 4rem }
+.summary hgroup p { font-size: 1rem }
+.verdict { color: var(--gold); font-size: 2.5rem; outline: none }
+
+.figures { display: grid; grid-template-columns: 1fr 1fr; gap: 1rem; margin: 0 }
+.figures dt { color: var(--muted-foreground); font-size: 0.875rem }
+.figures dd { margin: 0; font: 1.9rem / 1.2 var(--font-heading) }
+.figures small { font: 0.875rem var(--font-sans) }
+
+.toolbar {
+  position: sticky;
+  bottom: 0;
+  display: flex;
+  align-items: center;
+  justify-content: space-between;
+  gap: 1rem;
+  margin-bottom: -1rem;
+  padding-block: 0.75rem;
+  border-top: 1px solid var(--line);
+  background: var(--background);
+}
+
+/* A bow is a full dot and an empty window is a ring. A mistake is orange. */
+.is-found, .is-dismissed { --edge: #86c8e8 }
+.is-missed, .is-imagined { --edge: #ff9a62 }
+.is-found, .is-missed { --fill: var(--edge) }
+.is-imagined, .is-dismissed { --fill: var(--background) }
+
+.chart figcaption { margin: 0.5rem 0; color: var(--muted-foreground); text-align: start }
+.chart svg { width: 100%; overflow: visible }
+.chart text { fill: var(--muted-foreground); font-size: 12px; text-anchor: end; dominant-baseline: central }
+.chart .rung { stroke: var(--line) }
+.chart .limit { stroke: var(--gold); stroke-width: 1.5; stroke-dasharray: 5 4 }
+.chart polyline { fill: none; stroke: #59627a; stroke-width: 1.5 }
+.chart circle { fill: var(--fill); stroke: var(--edge); stroke-width: 2 }
+
+.legend { display: flex; flex-wrap: wrap; gap: 0.25rem 1.25rem; margin: 0.5rem 0 0; padding: 0; font-size: 0.875rem }
+.legend li { display: flex; align-items: center; gap: 0.4rem; margin: 0 }
+.dot { flex: none; width: 11px; height: 11px; border: 2px solid var(--edge); border-radius: 50%; background: var(--fill) }
+.dash { width: 1.25rem; border-top: 2px dashed var(--gold) }
 
 @media (max-width: 52rem) {
+  .chart text { font-size: 18px }
   .masthead { padding-block: 0.75rem }
   .masthead h1 { font-size: 1.25rem }
   .panel { grid-template-columns: minmax(0, 1fr) }

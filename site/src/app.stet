@@ -3,6 +3,7 @@ import icons { Icon }
 import widgets/shortcuts
 import ./following
 import ./looking
+import ./report { Report }
 import ./stage { Stage }
 import ./watch
 
@@ -12,7 +13,7 @@ live current_part = match watch.phase {
   :welcome => -1
   :following(_) => 0
   :briefing | :looking => 1
-  :report => 2
+  :report(_) => 2
 }
 
 view Page() {
@@ -46,7 +47,7 @@ view Page() {
         :welcome | :following(_) => <Outdoors/>
         :briefing => <looking.Briefing/>
         :looking => <looking.Question/>
-        :report => <h2>"That was the last window"</h2>
+        :report(result) => <Report result={result}/>
       }
     </main>
   </div>

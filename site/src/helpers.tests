@@ -1,5 +1,6 @@
 // Steps that the page tests share.
 import test_tabs { BrowserTab, css, open_tab, wait }
+import ./round { Round }
 
 pub fn storm_of(tab: BrowserTab) -> Int {
   digits = tab.texts(css(".storm-number")).join("").strip_prefix("Storm ") else panic("no storm")
@@ -39,4 +40,26 @@ pub fn color_on_page(tab: BrowserTab, target: Str, x: Int, y: Int) -> List<Int> 
 
 pub fn color_in(bytes: [u8], width: Int, x: Int, y: Int) -> List<Int> {
   List.filled_by(3, channel => Int(bytes[3 * (y * width + x) + channel]))
+}
+
+// Answers every window, and returns a round that got the same answers. `says_yes` is given the
+// window's number and the strength of its bow, which is 0 if it has none.
+pub fn play(tab: BrowserTab, says_yes: fn(Int, Int) -> Bool) -> Round {
+  var round = Round(storm_of(tab))
+  while not round.is_over() {
+    answer = says_yes(round.answers.size, round.bow() else 0)
+    reply(tab, answer)
+    round.answer(answer)
+  }
+
+  round
+}
+
+// This watcher sees every bow of strength 4 or more, and imagines one in the first empty window.
+pub fn play_well(tab: BrowserTab) -> Round {
+  var empties = 0
+  play(tab, (_, strength) => {
+    if strength == 0 { empties += 1 }
+    strength >= 4 or (strength == 0 and empties == 1)
+  })
 }

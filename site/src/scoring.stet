@@ -19,6 +19,8 @@ pub const penalty_percent = 6
 pub type Limit = Int where 10 <= it <= 10 * brightest
 pub type Score = Int where 0 <= it <= 100
 
+pub fn limit_text(limit: Limit) -> Text { "{limit / 10}.{limit % 10}" }
+
 pub table Verdict | title: Str {
   sharp           | "Sharp sight"
   steady          | "Steady sight"

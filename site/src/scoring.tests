@@ -27,6 +27,13 @@ test "someone who is always right reaches the faintest bows" {
   expect result.verdict == :sharp and result.score >= 90
 }
 
+test "someone who finds every bow of 4, and none fainter, has a limit of 4" {
+  var round = Round(each(0..20))
+  while not round.is_over() { round.answer((round.bow() else 0) >= 4) }
+  limit = assess(round).limit else panic("no limit was found")
+  expect 40 <= limit <= 41
+}
+
 test "the same answer to every window scores nothing" (seed: Int) {
   expect watch(seed, blind, 1.0) == Assessment {
     tally: Tally { found: 20, missed: 0, imagined: 20, dismissed: 0 },

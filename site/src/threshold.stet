@@ -4,14 +4,17 @@ import ./round { Answer }
 
 // Anyone blinks, or presses the wrong key, now and then.
 const lapse_rate = 0.03
-const steepness = 2.5
+
+// Three bows in four are seen at the threshold. `steepness` is how suddenly sight fails below it.
+data Curve { threshold: F64, steepness: F64 }
 
 // The thresholds that are tried run from 1 to 40, each 4% above the one before.
-const candidates: List<F64> = List.filled_by(95, i => (1.04).powi(i))
+const candidates: List<Curve> = [2.0, 3.5, 6.0, 10.0].flat_map(steepness => {
+  List.filled_by(95, i => Curve { threshold: (1.04).powi(i), steepness })
+})
 
-// The chance of really seeing a bow. It's three in four at the threshold.
-pub fn chance_of_seeing(strength: F64, threshold: F64) -> F64 {
-  1.0 - (0.25).pow((strength / threshold).pow(steepness))
+fn Curve.chance_of_seeing(self, strength: F64) -> F64 {
+  1.0 - (0.25).pow((strength / @threshold).pow(@steepness))
 }
 
 // The strength at which three bows in four are really seen. Each candidate is weighted by how well
@@ -19,10 +22,10 @@ pub fn chance_of_seeing(strength: F64, threshold: F64) -> F64 {
 pub fn fit(answers: [Answer]) -> F64 {
   guessing = guess_rate(answers)
   var total_weight = 0.0, weighted_logs = 0.0
-  for threshold in candidates {
-    weight = likelihood(answers, threshold, guessing)
+  for curve in candidates {
+    weight = likelihood(answers, curve, guessing)
     total_weight += weight
-    weighted_logs += weight * threshold.ln()
+    weighted_logs += weight * curve.threshold.ln()
   }
 
   (weighted_logs / total_weight).exp()
@@ -36,11 +39,11 @@ fn guess_rate(answers: [Answer]) -> F64 {
   (F64(imagined) + 0.5) / (F64(empty) + 1.0)
 }
 
-fn likelihood(answers: [Answer], threshold: F64, guessing: F64) -> F64 {
+fn likelihood(answers: [Answer], curve: Curve, guessing: F64) -> F64 {
   var product = 1.0
   for answer in answers {
     strength = answer.bow() else continue
-    seeing = chance_of_seeing(F64(strength), threshold)
+    seeing = curve.chance_of_seeing(F64(strength))
     yes = (1.0 - lapse_rate) * (seeing + (1.0 - seeing) * guessing)
     product *= if answer.outcome.said_yes { yes } else { 1.0 - yes }
   }

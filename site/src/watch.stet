@@ -3,14 +3,17 @@ import worker
 import ./arcs { Bow, Degrees }
 import ./panorama
 import ./round { Round }
+import ./scoring { Assessment }
 
-pub type Phase = welcome | following(Bow) | briefing | looking | report
+const storm_count = 1_000_000
+
+pub type Phase = welcome | following(Bow) | briefing | looking | report(Assessment)
 
 // The wide sky's pixels, without and with its bows.
 pub data Scene { plain: List<u8>, shown: List<u8> }
 
 // The storm's number seeds everything that's computed for it.
-pub var storm = Random.below(1_000_000)
+pub var storm = Random.below(storm_count)
 pub var phase = Phase.welcome
 pub var scene: Scene? = none
 
@@ -34,6 +37,15 @@ task paint_scene {
   })
 }
 
+pub fn start_over() {
+  // This can be any storm but the one that has just been revealed.
+  @storm = (@storm + 1 + Random.below(storm_count - 1)) % storm_count
+  @phase = :welcome
+  @scene = none
+  @marks = Map()
+  @windows = Round(@storm)
+}
+
 pub fn follow(bow: Bow) { @phase = :following(bow) }
 
 pub fn move_mark(place: Degrees) {
@@ -54,7 +66,7 @@ pub fn start_looking() {
 pub fn answer(says_yes: Bool) {
   if @phase != :looking or @is_shut { return }
   @windows.answer(says_yes)
-  if @windows.is_over() { @phase = :report } else { open_window() }
+  if @windows.is_over() { @phase = :report(scoring.assess(@windows)) } else { open_window() }
 }
 
 action open_window() {

@@ -1,0 +1,74 @@
+// The last part of a watch, which says what was seen and shows what was really there.
+import icons { Icon }
+import ./chart { Chart }
+import ./round { bow_count }
+import ./scoring { Assessment, Verdict }
+import ./watch
+
+pub view Report(result: Assessment) {
+  <div class="report">
+    <section class="summary">
+      <div class="stack">
+        <hgroup>
+          <h2 class="verdict" tabindex="-1" autofocus>{result.verdict.title}</h2>
+          <p>{meaning_of(result.verdict)}</p>
+        </hgroup>
+        <Figures result={result}/>
+      </div>
+      <Chart answers={watch.windows.answers} limit={result.limit}/>
+    </section>
+    <Method/>
+    <footer class="toolbar">
+      <button class="primary" on.click={watch.start_over()}>
+        <Icon name={icons.cloud_rain}/>"Another storm"
+      </button>
+    </footer>
+  </div>
+}
+
+table meaning_of(verdict: Verdict) -> Str {
+  :sharp    => "You found very faint bows, and knew an empty sky when you saw one. That's seeing, and not wishing."
+  :steady   => "You told bows from empty sky far better than guessing would. A darker room may take you further."
+  :eager    => "You said yes to a third or more of the empty windows, so your yes tells little. Next time, wait until you see the curve."
+  :cautious => "Empty sky didn't fool you, but you found too few bows to measure. Next time, say yes to a faint one."
+  :unclear  => "Your answers show no strength at which you could tell a bow from cloud. Try a brighter screen, and take your time."
+}
+
+view Figures(result: Assessment) {
+  <dl class="figures">
+    <div>
+      <dt>"Faintest color reliably seen"</dt>
+      if result.limit is some(limit) {
+        <dd>{scoring.limit_text(limit)} <small>" parts in 255"</small></dd>
+      } else {
+        <dd>"Not measured"</dd>
+      }
+    </div>
+    <div><dt>"Sensitivity score"</dt><dd>"{result.score}" <small>" of 100"</small></dd></div>
+    <div><dt>"Bows found"</dt><dd>"{result.tally.found}" <small>" of {bow_count}"</small></dd></div>
+    <div>
+      <dt>"Bows imagined"</dt>
+      <dd>"{result.tally.imagined}" <small>" in {bow_count} empty windows"</small></dd>
+    </div>
+  </dl>
+}
+
+view Method() {
+  <details>
+    <summary>"How this was measured"</summary>
+    <p>
+      "A bow's strength is the most that it changes a pixel's red, green or blue, each of which runs up to 255. "
+      "It steps down once you've both found a bow and dismissed an empty window with no mistake between, "
+      "and any mistake steps it back up."
+    </p>
+    <p>
+      "Your faintest color is the strength at which you'd really see three bows in four, once lucky guesses are "
+      "allowed for. That sets the score, and each imagined bow takes {scoring.penalty_percent}% off it. "
+      "A score of {scoring.good_score} or more is sharp."
+    </p>
+    <p>
+      "It's a rough estimate, which depends on your screen and your room as much as on your eyes. "
+      "It isn't a medical test."
+    </p>
+  </details>
+}

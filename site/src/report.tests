@@ -1,0 +1,55 @@
+import test_tabs { BrowserTab, css }
+import ./helpers { at_first_window, open_first_window, play, play_well, storm_of }
+
+with test_tabs
+
+fn figures(tab: BrowserTab) -> List<Text> { tab.texts(css(".figures dd")) }
+
+fn number_in(tab: BrowserTab, target: Str, attribute: Str) -> F64 {
+  tab.attribute(target, attribute)?.to_float() else panic("{target} has no {attribute}")
+}
+
+test "saying yes to everything scores nothing, and another storm starts afresh" {
+  set_time_limit(120s)
+  tab = at_first_window()
+  first_storm = storm_of(tab)
+  _ = play(tab, (_, _) => true)
+  expect tab.texts(css(".verdict")) == ["Eager guessing"]
+  expect figures(tab) == ["Not measured", "0 of 100", "20 of 20", "20 in 20 empty windows"]
+  expect tab.count(css(".limit")) == 0
+
+  tab.click("Another storm")
+  expect storm_of(tab) != first_storm
+  tab.click("Follow the bows")
+  expect tab.texts(css("output")) == ["0°"] and tab.count(css(".placed")) == 0
+  for bow in ["inner", "outer"] {
+    tab.type("Place on the {bow} bow", "50")
+    tab.click("It ends here")
+  }
+
+  open_first_window(tab)
+  expect tab.is_visible("Window 1 of 40")
+}
+
+test "the figures and the chart describe the answers that were given" {
+  set_time_limit(120s)
+  tab = at_first_window()
+  answers = play_well(tab).answers
+  found = answers.count(answer => answer.outcome.has_bow and answer.strength >= 4)
+
+  // 20 + 80 × ln(24 / 4) / ln(24) is 65, and 6% off that leaves 61.
+  expect figures(tab) == ["4.0 parts in 255", "61 of 100", "{found} of 20", "1 in 20 empty windows"]
+  expect tab.texts(css(".verdict")) == ["Sharp sight"]
+
+  // The top is at 14 and the bottom at 194, and a halving of strength is 39.3 lower.
+  heights = Map.of(
+    [(24, 14.0), (14, 44.5), (9, 69.6), (6, 92.5), (4, 115.5), (3, 131.8), (2, 154.7)],
+    row => row,
+  )
+  expect number_in(tab, css(".limit"), "y1") == 115.5
+  for i, answer in answers {
+    dot = css(".chart circle:nth-of-type({i + 1}).is-{answer.outcome.name}")
+    expect number_in(tab, dot, "cy") == heights.get(answer.strength)
+    expect number_in(tab, dot, "cx").is_near(40.0 + 14.1 * F64(i), 0.2)
+  }
+}
