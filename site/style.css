@@ -48,12 +48,14 @@ main button:not(.plain) { min-height: 2.75rem; padding-inline: 1.1rem }
   aspect-ratio: 1200 / 580;
   max-width: max(34rem, (100dvh - 13.5rem) * 1200 / 580);
   margin-inline: auto;
+  isolation: isolate;
   overflow: hidden;
   border-radius: 12px;
   background: #262c3c;
 }
 
 .stage > * { position: absolute; inset: 0; width: 100%; height: 100% }
+.stage svg { z-index: 1 }
 .markers { cursor: crosshair; touch-action: none }
 .marker { fill: #fff; stroke: #11141c; stroke-width: 1.5; stroke-linejoin: round }
 .marker.placed { opacity: 0.45 }
@@ -91,7 +93,7 @@ figcaption { margin-top: 0.6rem; text-align: center }
 
 /* The report */
 
-.report { display: grid; grid-template-columns: minmax(0, 1fr); gap: 3rem; padding-top: 1rem }
+.report { display: grid; grid-template-columns: minmax(0, 1fr); gap: 2.5rem; padding-top: 1rem }
 .report details p { max-width: 46rem; margin-top: 0.75rem; color: var(--muted-foreground) }
 .summary { display: grid; grid-template-columns: repeat(auto-fit, minmax(min(26rem, 100%), 1fr)); gap: 2rem 4rem }
 .summary hgroup p { font-size: 1rem }
@@ -104,6 +106,7 @@ figcaption { margin-top: 0.6rem; text-align: center }
 
 .toolbar {
   position: sticky;
+  z-index: 1;
   bottom: 0;
   display: flex;
   align-items: center;
@@ -114,6 +117,19 @@ figcaption { margin-top: 0.6rem; text-align: center }
   border-top: 1px solid var(--line);
   background: var(--background);
 }
+
+.toolbar .dial { flex: 0 1 22rem; gap: 0 }
+
+/* The boosted picture lies over the real one, and comes up slowly the first time. */
+.boosted { animation: unveil 2.5s 0.8s backwards }
+@keyframes unveil { from { filter: opacity(0) } }
+
+.unveiling .stage { width: 100%; max-width: none }
+.end path { stroke: var(--gold); stroke-width: 2.5; stroke-dasharray: 5 4 }
+.end text { fill: var(--gold); font-size: 16px; dominant-baseline: central; paint-order: stroke; stroke: #11141caa; stroke-width: 3 }
+.findings { display: grid; grid-template-columns: repeat(auto-fit, minmax(min(20rem, 100%), 1fr)); gap: 1rem 4rem }
+.findings h3 { margin: 0 0 0.25rem; font-size: 1.25rem }
+.findings p { margin: 0; font-size: 1rem }
 
 /* A bow is a full dot and an empty window is a ring. A mistake is orange. */
 .is-found, .is-dismissed { --edge: #86c8e8 }
@@ -140,5 +156,6 @@ figcaption { margin-top: 0.6rem; text-align: center }
   .masthead h1 { font-size: 1.25rem }
   .panel { grid-template-columns: minmax(0, 1fr) }
   .panel .primary { flex: 1 }
-  .stage { margin-inline: -1rem; max-width: none; border-radius: 0 }
+  .end text { font-size: 30px }
+  .stage, .unveiling .stage { width: auto; margin-inline: -1rem; max-width: none; border-radius: 0 }
 }

@@ -1,12 +1,13 @@
 // The pixels of the wide sky that the storm leaves behind.
 import vectors { vec3 }
 import ./arcs { Arc, Bow, height, width }
-import ./clouds { Clouds, Color, mix }
+import ./clouds { Clouds, Color, Sky, mix }
+import ./contrast
 import ./spectrum
 
-pub fn plain(storm: Int) -> List<u8> {
+pub fn plain(storm: Int) -> Sky {
   cloud = Clouds(u64.wrap(storm))
-  clouds.paint(width, height, (x, y) => sky_color(cloud, x, y)).bytes
+  clouds.paint(width, height, (x, y) => sky_color(cloud, x, y))
 }
 
 fn sky_color(cloud: Clouds, x: F64, y: F64) -> Color {
@@ -44,4 +45,15 @@ fn add_arc(edit sky: List<u8>, arc: Arc) {
       sky[3 * pixel + channel] = u8((Int(sky[3 * pixel + channel]) + change).clamp(0, 255))
     }
   }
+}
+
+// The fainter a bow is at a place, the more it's boosted there.
+pub fn boosted(sky: Sky, shown: [u8], storm: Int) -> List<u8> {
+  (inner, outer) = (Arc(storm, :inner), Arc(storm, :outer))
+  between = (inner.bow.radius + outer.bow.radius) / 2.0
+  contrast.boost(sky, shown, pixel => {
+    (x, y) = (F64(pixel % width), F64(pixel / width))
+    arc = if arcs.radius_of(x, y) < between { inner } else { outer }
+    contrast.gain_for(arc.strength_at(arcs.along_of(x, y)))
+  })
 }

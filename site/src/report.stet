@@ -3,9 +3,12 @@ import icons { Icon }
 import ./chart { Chart }
 import ./round { bow_count }
 import ./scoring { Assessment, Verdict }
+import ./unveiling { Unveiling }
 import ./watch
 
 pub view Report(result: Assessment) {
+  var boost = 100
+
   <div class="report">
     <section class="summary">
       <div class="stack">
@@ -17,8 +20,20 @@ pub view Report(result: Assessment) {
       </div>
       <Chart answers={watch.windows.answers} limit={result.limit}/>
     </section>
+    <Unveiling limit={result.limit} boost={@boost}/>
     <Method/>
     <footer class="toolbar">
+      <label class="dial">
+        <span>"Contrast boost " <output>"{@boost}%"</output></span>
+        <input
+          type="range"
+          aria-label="Contrast boost"
+          min="0"
+          max="100"
+          step="5"
+          value={edit @boost}
+        />
+      </label>
       <button class="primary" on.click={watch.start_over()}>
         <Icon name={icons.cloud_rain}/>"Another storm"
       </button>

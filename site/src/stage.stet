@@ -17,8 +17,8 @@ pub view Stage(children: view()) {
         on.mount={canvas.put(element, scene.shown)}
       ></canvas>
     }
-    <Land storm={watch.storm}/>
     children()
+    <Land storm={watch.storm}/>
   </div>
 }
 
@@ -27,9 +27,13 @@ const clearance = 36.0
 
 // Two arrowheads that point at one place on a bow, from either side of it.
 pub view Marker(bow: arcs.Bow, place: Int, ...g) {
-  live point = arcs.point_at(F64(place), bow.radius)
-
-  <g transform="translate({@point.x.round()} {@point.y.round()}) rotate({arcs.tilt_at(place)})" ...>
+  <g transform={placement(bow, place)} ...>
     <path d="M 0 {-clearance} l -8 -26 l 8 5 l 8 -5 Z M 0 {clearance} l -8 26 l 8 -5 l 8 5 Z"/>
   </g>
+}
+
+// The transform that puts a drawing at a place on a bow, with its x axis along the bow.
+pub fn placement(bow: arcs.Bow, place: Int) -> Text {
+  point = arcs.point_at(F64(place), bow.radius)
+  "translate({point.x.round()} {point.y.round()}) rotate({arcs.tilt_at(place)})"
 }

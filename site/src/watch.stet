@@ -1,6 +1,7 @@
 // The state of one watch, from its storm to its report.
-import worker
 import ./arcs { Bow, Degrees }
+import ./background
+import ./clouds { Sky }
 import ./panorama
 import ./round { Round }
 import ./scoring { Assessment }
@@ -10,7 +11,7 @@ const storm_count = 1_000_000
 pub type Phase = welcome | following(Bow) | briefing | looking | report(Assessment)
 
 // The wide sky's pixels, without and with its bows.
-pub data Scene { plain: List<u8>, shown: List<u8> }
+pub data Scene { plain: Sky, shown: List<u8> }
 
 // The storm's number seeds everything that's computed for it.
 pub var storm = Random.below(storm_count)
@@ -26,14 +27,13 @@ pub var windows = Round(@storm)
 // cloud can't be compared with the last.
 pub live is_shut = open_window.running
 
-// The sky takes about half a second, so it's painted off the page's own thread.
 task paint_scene {
   restart on @storm
 
   number = @storm
-  @scene = await worker.run(() => {
+  @scene = await background.compute(() => {
     plain = panorama.plain(number)
-    Scene { plain, shown: panorama.with_bows(plain, number) }
+    Scene { plain, shown: panorama.with_bows(plain.bytes, number) }
   })
 }
 
