@@ -5,6 +5,7 @@
 :root {
   color-scheme: dark;
   --background: #11141c;
+  --popover: #191d28;
   --card: #191d28;
   --line: #2a3040;
   --gold: #f0cd85;
@@ -131,6 +132,18 @@ figcaption { margin-top: 0.6rem; text-align: center }
 .findings h3 { margin: 0 0 0.25rem; font-size: 1.25rem }
 .findings p { margin: 0; font-size: 1rem }
 
+.gallery { display: grid; grid-template-columns: repeat(8, minmax(0, 1fr)); gap: 1.25rem 1rem; margin: 0; padding: 0; list-style: none }
+.gallery li { margin: 0 }
+.tile { display: grid; grid-template-columns: minmax(0, 1fr); gap: 0.5rem; width: 100%; padding: 0; background: none; cursor: zoom-in }
+.tile .caption { display: flex; align-items: center; justify-content: center; gap: 0.4rem; font-size: 0.8rem; white-space: nowrap }
+.layers { position: relative; aspect-ratio: 1; border-radius: 50%; background: var(--line); outline-offset: 2px }
+.layers .pane { position: absolute; inset: 0 }
+.tile:is(.is-missed, .is-imagined, :hover) .layers { outline: 2px solid var(--edge) }
+
+dialog.close-up { width: 60rem; max-width: calc(100vw - 2rem) }
+.close-up hgroup p { font-size: 1rem }
+.triptych { display: grid; grid-template-columns: repeat(auto-fit, min(288px, 100%)); justify-content: center; gap: 1rem; margin-block: 1rem }
+
 /* A bow is a full dot and an empty window is a ring. A mistake is orange. */
 .is-found, .is-dismissed { --edge: #86c8e8 }
 .is-missed, .is-imagined { --edge: #ff9a62 }
@@ -156,6 +169,8 @@ figcaption { margin-top: 0.6rem; text-align: center }
   .masthead h1 { font-size: 1.25rem }
   .panel { grid-template-columns: minmax(0, 1fr) }
   .panel .primary { flex: 1 }
+  .gallery { grid-template-columns: repeat(4, minmax(0, 1fr)); gap: 1rem 0.6rem }
+  .tile .caption { gap: 0.25rem; font-size: 0.7rem }
   .end text { font-size: 30px }
   .stage, .unveiling .stage { width: auto; margin-inline: -1rem; max-width: none; border-radius: 0 }
 }

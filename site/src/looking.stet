@@ -1,8 +1,7 @@
 // The second part of a watch, in which each window of cloud gets a yes or a no.
-import browser
 import widgets/shortcuts { Command, KeyCaps }
-import ./canvas
-import ./porthole { Porthole, side }
+import ./canvas { Pane }
+import ./porthole { Porthole }
 import ./round { window_count }
 import ./staircase { Strength }
 import ./watch
@@ -25,11 +24,11 @@ pub view Briefing() {
     // The two examples share a cloud that isn't used in the round.
     <div class="examples">
       <figure>
-        <Pane number={window_count} bow={14} label="An example with a bow"/>
+        <Peephole number={window_count} bow={14} label="An example with a bow"/>
         <figcaption>"A bow"</figcaption>
       </figure>
       <figure>
-        <Pane number={window_count} bow={none} label="An example with no bow"/>
+        <Peephole number={window_count} bow={none} label="An example with no bow"/>
         <figcaption>"Only cloud"</figcaption>
       </figure>
     </div>
@@ -52,7 +51,7 @@ pub view Question() {
     </hgroup>
     <div class="eyepiece" class.shut={watch.is_shut}>
       <Progress/>
-      <Pane key={@number} number={@number} bow={watch.windows.bow()} label="A window of cloud"/>
+      <Peephole key={@number} number={@number} bow={watch.windows.bow()} label="A window of cloud"/>
     </div>
     <div class="row answers">
       for command in commands key command.id {
@@ -65,15 +64,8 @@ pub view Question() {
   </section>
 }
 
-view Pane(number: Int, bow: Strength?, label: Str) {
-  <canvas
-    class="pane"
-    width={side}
-    height={side}
-    role="img"
-    aria-label={label}
-    on.mount={canvas.put(element, Porthole(watch.storm, number).pixels(bow))}
-  ></canvas>
+view Peephole(number: Int, bow: Strength?, label: Str) {
+  <Pane pixels={Porthole(watch.storm, number).pixels(bow)} role="img" aria-label={label}/>
 }
 
 // A tick for each window, round the edge. It shows what was said, and never whether that was right.

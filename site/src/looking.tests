@@ -1,5 +1,6 @@
 import test_tabs { BrowserTab, css, open_tab, role, wait }
 import ./helpers { at_first_window, color_in, color_on_page, mark_bows, reply, storm_of }
+import ./porthole { side }
 
 with test_tabs
 

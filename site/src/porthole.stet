@@ -64,6 +64,11 @@ pub fn Porthole.pixels(self, bow: Strength?) -> List<u8> {
   shown
 }
 
+pub fn is_in_view(pixel: Int) -> Bool {
+  (dx, dy) = (2 * (pixel % side) + 1 - side, 2 * (pixel / side) + 1 - side)
+  dx * dx + dy * dy <= side * side
+}
+
 // How much a bow changes one byte of the window.
 fn Crossing.change(self, byte: Size, strength: Strength) -> Int {
   require byte < byte_count

@@ -1,6 +1,7 @@
 // The last part of a watch, which says what was seen and shows what was really there.
 import icons { Icon }
 import ./chart { Chart }
+import ./gallery { Gallery }
 import ./round { bow_count }
 import ./scoring { Assessment, Verdict }
 import ./unveiling { Unveiling }
@@ -21,6 +22,7 @@ pub view Report(result: Assessment) {
       <Chart answers={watch.windows.answers} limit={result.limit}/>
     </section>
     <Unveiling limit={result.limit} boost={@boost}/>
+    <Gallery boost={@boost}/>
     <Method/>
     <footer class="toolbar">
       <label class="dial">

@@ -17,11 +17,11 @@ test "the boost brings out each bow's faint end and nothing past it, beside the 
     (x, y) = (faint.x.round().to_int_clamped(), faint.y.round().to_int_clamped())
     green = color_in(plain, width, x, y)[1]
     expect 2 <= color_on_page(tab, css(".sky"), x, y)[1] - green <= 4
-    expect color_on_page(tab, css(".boosted"), x, y)[1] - green >= 40
+    expect color_on_page(tab, css(".stage .boosted"), x, y)[1] - green >= 40
 
     past = arcs.point_at(F64(arc.end + 2), bow.radius)
     (past_x, past_y) = (past.x.to_int_clamped(), past.y.to_int_clamped())
-    expect color_on_page(tab, css(".boosted"), past_x, past_y)
+    expect color_on_page(tab, css(".stage .boosted"), past_x, past_y)
       == color_in(plain, width, past_x, past_y)
 
     expect tab.attribute(css(".end-{bow.name}"), "transform") == stage.placement(bow, arc.end)
@@ -31,5 +31,5 @@ test "the boost brings out each bow's faint end and nothing past it, beside the 
   }
 
   tab.type("Contrast boost", "0")
-  expect tab.attribute(css(".boosted"), "style") == "opacity: 0;"
+  expect tab.attribute(css(".stage .boosted"), "style") == "opacity: 0;"
 }

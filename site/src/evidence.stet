@@ -1,0 +1,43 @@
+// What one answered window really held.
+import ./contrast
+import ./porthole { Porthole }
+import ./round { Answer }
+
+pub data Evidence { plain: List<u8>, shown: List<u8>, boosted: List<u8>, changed_pixels: Int }
+
+// An empty window is boosted just as much as its bow would have been.
+pub fn Evidence.of(window: Porthole, answer: Answer) -> Evidence {
+  claim (result.boosted == result.plain) == not answer.outcome.has_bow
+
+  shown = window.pixels(answer.bow())
+  gain = contrast.gain_for(F64(answer.strength))
+  Evidence {
+    plain: window.plain.bytes,
+    shown,
+    boosted: contrast.boost(window.plain, shown, _ => gain),
+    changed_pixels: count_changed(window.plain.bytes, shown),
+  }
+}
+
+// The corners of the square are never shown, so they don't count.
+fn count_changed(plain: [u8], shown: [u8]) -> Int {
+  var changed = 0
+  for pixel in 0..plain.size / 3 {
+    first = 3 * pixel
+    is_same = plain[first..first + 3] == shown[first..first + 3]
+    if porthole.is_in_view(pixel) and not is_same { changed += 1 }
+  }
+
+  changed
+}
+
+test "only pixels inside the circle are counted, and each of them once" {
+  plain = List.filled(3 * 288 * 288, u8(100))
+  var shown = copy plain
+  middle = 3 * (144 * 288 + 144)
+  for byte in [0, middle, middle + 1, middle + 5] { shown[byte] = 101 }
+  expect count_changed(plain, shown) == 2
+
+  // A circle of radius 144 has an area of 65,144.
+  expect 65_100 < count_changed(plain, List.filled(plain.size, u8(0))) < 65_200
+}

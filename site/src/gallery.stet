@@ -1,0 +1,88 @@
+// Every window of the round with its contrast boosted, and a closer look at any one of them.
+import widgets/dialog { Dialog }
+import ./background
+import ./canvas { Pane }
+import ./chart
+import ./evidence { Evidence }
+import ./porthole { Porthole }
+import ./round { Answer }
+import ./staircase { Outcome }
+import ./watch
+
+pub view Gallery(boost: Int) {
+  <section class="stack">
+    <hgroup>
+      <h2>"Your windows"</h2>
+      <p>
+        "The same boost finds nothing at all in an empty window. Choose any of them for a closer look."
+      </p>
+    </hgroup>
+    <ol class="gallery">
+      for number, answer in watch.windows.answers key number {
+        <li><Tile number={number} answer={answer} boost={boost}/></li>
+      }
+    </ol>
+  </section>
+}
+
+view Tile(number: Int, answer: Answer, boost: Int) {
+  var evidence: Evidence? = none
+  var is_open = false
+
+  task develop { @evidence = await gather(watch.storm, number, answer) }
+
+  <button
+    class="plain tile is-{answer.outcome.name}"
+    aria-label="Window {number + 1}: {chart.label_of(answer.outcome)}"
+    on.click={@is_open = true}
+  >
+    <span class="layers">
+      if @evidence is some(evidence) {
+        <Pane pixels={evidence.shown}/>
+        <Pane pixels={evidence.boosted} class="boosted" style.opacity="{boost}%"/>
+      }
+    </span>
+    <span class="caption"><span class="dot"></span>{chart.label_of(answer.outcome)}</span>
+  </button>
+  if @is_open and @evidence is some(evidence) {
+    <CloseUp number={number} answer={answer} evidence={evidence} on.close={@is_open = false}/>
+  }
+}
+
+fn gather(storm: Int, number: Int, answer: Answer) -> Evidence {
+  await background.compute(() => Evidence.of(Porthole(storm, number), answer))
+}
+
+view CloseUp(number: Int, answer: Answer, evidence: Evidence, on.close) {
+  <Dialog class="close-up" aria-label="Window {number + 1}" on.close={on.close()}>
+    <hgroup>
+      <h2>"Window {number + 1}"</h2>
+      <p>"{story_of(answer.outcome)} {facts_of(answer, evidence.changed_pixels)}"</p>
+    </hgroup>
+    <div class="triptych">
+      <Exhibit caption="The plain sky" pixels={evidence.plain}/>
+      <Exhibit caption="What you were shown" pixels={evidence.shown}/>
+      <Exhibit caption="Boosted" pixels={evidence.boosted}/>
+    </div>
+    <footer><button on.click={on.close()}>"Close"</button></footer>
+  </Dialog>
+}
+
+view Exhibit(caption: Str, pixels: List<u8>) {
+  <figure>
+    <Pane pixels={pixels} role="img" aria-label={caption}/>
+    <figcaption>{caption}</figcaption>
+  </figure>
+}
+
+table story_of(outcome: Outcome) -> Str {
+  :found     => "You said there was a bow, and there was."
+  :missed    => "You said it was only cloud, but there was a bow."
+  :imagined  => "You said there was a bow, but it was only cloud."
+  :dismissed => "You said it was only cloud, and it was."
+}
+
+fn facts_of(answer: Answer, changed_pixels: Int) -> Text {
+  count = "{changed_pixels.with_commas()} pixels differ from the plain sky"
+  if answer.bow() is some(strength) { "{count}, by at most {strength} in 255." } else { "{count}." }
+}

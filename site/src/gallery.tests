@@ -1,0 +1,50 @@
+import test_tabs { css, role, wait }
+import ./helpers { at_first_window, color_in, color_on_page, play_well, storm_of }
+
+with test_tabs
+
+test "each window is shown as it was answered, and only a real bow comes out in the boost" {
+  set_time_limit(180s)
+  tab = at_first_window()
+  answers = play_well(tab).answers
+  storm = storm_of(tab)
+  wait(1s)
+
+  labels = answers.map(answer => match (answer.outcome.has_bow, answer.outcome.said_yes) {
+    (true, true) => "Found"
+    (true, false) => "Missed"
+    (false, true) => "Imagined"
+    (false, false) => "Rightly empty"
+  })
+
+  expect tab.texts(css(".tile")) == labels.map(label => copy label)
+
+  for outcome in [Outcome.imagined, Outcome.missed] {
+    number = answers.find_where(answer => answer.outcome == outcome) else panic("none was given")
+    window = Porthole(storm, number)
+    (x, y) = (window.crossing.x, window.crossing.y)
+    sky = color_in(window.plain.bytes, porthole.side, x, y)
+    tab.click("Window {number + 1}: {labels[number]}")
+    story = tab.texts(css("dialog p")).join("")
+    shown = color_on_page(tab, role(:img, "What you were shown"), x, y)
+    boosted = color_on_page(tab, role(:img, "Boosted"), x, y)
+    expect color_on_page(tab, role(:img, "The plain sky"), x, y) == sky
+    if outcome == :imagined {
+      expect story
+        == "You said there was a bow, but it was only cloud. 0 pixels differ from the plain sky."
+      expect shown == sky and boosted == sky
+    } else {
+      changed = Evidence.of(window, answers[number]).changed_pixels.with_commas()
+      expect story
+        == "You said it was only cloud, but there was a bow. "
+          + "{changed} pixels differ from the plain sky, by at most 3 in 255."
+      expect shown[1] == sky[1] + 3 and boosted[1] == sky[1] + 72
+    }
+
+    tab.press("escape")
+    expect tab.count(css("dialog")) == 0
+  }
+
+  tab.type("Contrast boost", "50")
+  expect tab.attribute(css("li:first-child .boosted"), "style") == "opacity: 0.5;"
+}
