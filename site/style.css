@@ -15,7 +15,7 @@
 h1, h2, h3 { font-family: var(--font-heading); font-weight: 500; letter-spacing: 0 }
 h2 { font-size: 1.75rem }
 hgroup p, .aside { color: var(--muted-foreground) }
-.aside { font-size: 0.875rem }
+.aside { margin: 0; font-size: 0.875rem }
 button.primary { background: var(--gold); color: #1d1708 }
 main button:not(.plain) { min-height: 2.75rem; padding-inline: 1.1rem }
 
@@ -56,7 +56,7 @@ main button:not(.plain) { min-height: 2.75rem; padding-inline: 1.1rem }
 }
 
 .stage > * { position: absolute; inset: 0; width: 100%; height: 100% }
-.stage svg { z-index: 1 }
+.stage svg, .rain { z-index: 1 }
 .markers { cursor: crosshair; touch-action: none }
 .marker { fill: #fff; stroke: #11141c; stroke-width: 1.5; stroke-linejoin: round }
 .marker.placed { opacity: 0.45 }

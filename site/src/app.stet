@@ -6,6 +6,7 @@ import ./looking
 import ./report { Report }
 import ./stage { Stage }
 import ./watch
+import ./weather { Weather }
 
 const parts: List<Text> = ["Follow", "Look", "Reveal"]
 
@@ -55,7 +56,7 @@ view Page() {
 
 view Outdoors() {
   <Stage>
-    if watch.phase is :following(bow) { <following.Markers bow={bow}/> }
+    if watch.phase is :following(bow) { <following.Markers bow={bow}/> } else { <Weather/> }
   </Stage>
   if watch.phase is :following(bow) { <following.Controls bow={bow}/> } else { <Welcome/> }
 }
