@@ -2,6 +2,7 @@
 import icons { Icon }
 import ./chart { Chart }
 import ./gallery { Gallery }
+import ./logbook { Logbook }
 import ./round { bow_count }
 import ./scoring { Assessment, Verdict }
 import ./unveiling { Unveiling }
@@ -23,6 +24,7 @@ pub view Report(result: Assessment) {
     </section>
     <Unveiling limit={result.limit} boost={@boost}/>
     <Gallery boost={@boost}/>
+    <Logbook/>
     <Method/>
     <footer class="toolbar">
       <label class="dial">

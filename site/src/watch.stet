@@ -2,6 +2,7 @@
 import ./arcs { Bow, Degrees }
 import ./background
 import ./clouds { Sky }
+import ./logbook
 import ./panorama
 import ./round { Round }
 import ./scoring { Assessment }
@@ -66,7 +67,13 @@ pub fn start_looking() {
 pub fn answer(says_yes: Bool) {
   if @phase != :looking or @is_shut { return }
   @windows.answer(says_yes)
-  if @windows.is_over() { @phase = :report(scoring.assess(@windows)) } else { open_window() }
+  if @windows.is_over() { finish() } else { open_window() }
+}
+
+fn finish() {
+  result = scoring.assess(@windows)
+  @phase = :report(result)
+  logbook.record(result)
 }
 
 action open_window() {

@@ -1,0 +1,31 @@
+import test_tabs { css, open_blank_tab }
+import ./helpers { mark_bows, open_first_window, play }
+
+const earlier = `{"entries":[{"number":7,"verdict":"sharp","limit":32,"score":66,"imagined":1}]}`
+
+test "a finished watch is listed once, above the earlier ones, and is saved" with test_tabs {
+  set_time_limit(120s)
+  tab = open_blank_tab()
+  tab.store(:local, "logbook", earlier)
+  tab.visit("/")
+  mark_bows(tab, 80, 60)
+  open_first_window(tab)
+  _ = play(tab, (_, _) => false)
+  tab.press("n")
+  expect tab.texts(css("tbody tr")) == ["8 Too cautious to tell – 0 0", "7 Sharp sight 3.2 1 66"]
+
+  saved = json.decode<Book>(tab.stored(:local, "logbook") else panic("nothing was saved"))
+  expect saved.entries.map(entry => entry.number) == [8, 7]
+}
+
+test "a full logbook drops its oldest entry" {
+  tally = scoring.Tally { found: 15, missed: 5, imagined: 2, dismissed: 18 }
+  var full = Book {}
+  for _ in 0..14 {
+    full.add(Assessment { tally, limit: 60, score: 48, verdict: :steady })
+  }
+
+  expect full.entries.size == 12 and full.entries[11].number == 3
+  expect full.entries[0]
+    == Entry { number: 14, verdict: :steady, limit: 60, score: 48, imagined: 2 }
+}
