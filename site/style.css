@@ -4,9 +4,8 @@
 /* The page is always dark, since a bright surround would wash out the faintest bows. */
 :root {
   color-scheme: dark;
-  --background: #11141c;
-  --popover: #191d28;
-  --card: #191d28;
+  --background: light-dark(#fff, #11141c);
+  --popover: light-dark(#fff, #191d28);
   --line: #2a3040;
   --gold: #f0cd85;
   --font-heading: "Iowan Old Style", "Palatino Linotype", Palatino, Georgia, serif;
@@ -163,14 +162,19 @@ dialog.close-up { width: 60rem; max-width: calc(100vw - 2rem) }
 .dot { flex: none; width: 11px; height: 11px; border: 2px solid var(--edge); border-radius: 50%; background: var(--fill) }
 .dash { width: 1.25rem; border-top: 2px dashed var(--gold) }
 
+/* Small screens */
+
 @media (max-width: 52rem) {
   .chart text { font-size: 18px }
   .masthead { padding-block: 0.75rem }
   .masthead h1 { font-size: 1.25rem }
   .panel { grid-template-columns: minmax(0, 1fr) }
+  .looking { gap: 1rem; padding-top: 0 }
+  h2 { font-size: 1.4rem }
   .panel .primary { flex: 1 }
   .gallery { grid-template-columns: repeat(4, minmax(0, 1fr)); gap: 1rem 0.6rem }
-  .tile .caption { gap: 0.25rem; font-size: 0.7rem }
+  .marker { stroke: #fff; stroke-width: 8 }
+  .toolbar { margin-inline: -1rem; padding-inline: 1rem }
   .end text { font-size: 30px }
   .stage, .unveiling .stage { width: auto; margin-inline: -1rem; max-width: none; border-radius: 0 }
 }

@@ -1,4 +1,5 @@
 import test_tabs { css, open_tab, wait }
+import ./helpers { mark_bows, open_first_window, reply }
 
 with test_tabs
 
@@ -7,4 +8,33 @@ test "the inner bow is drawn, with its green at the middle of the band" {
   wait(100ms)
   color = tab.color_at(css(".sky"), 187.0, 428.0)
   expect color.g > color.r + 50 and color.g > color.b + 50
+}
+
+test "every screen fits a phone, and a double tap on the last window doesn't lose the report" {
+  set_time_limit(120s)
+  tab = open_tab("/")
+  tab.resize(360, 640)
+  expect not tab.overflows_horizontally(css("html"))
+  mark_bows(tab, 140, 60)
+  expect not tab.overflows_horizontally(css("html"))
+  open_first_window(tab)
+  expect not tab.overflows_horizontally(css("html"))
+  expect tab.bounding_box(css(".pane")).width == 288.0
+  button = tab.bounding_box("Only cloud")
+  expect button.y + button.height <= 640.0
+
+  // The report's button turns up just where the finger is.
+  for _ in 0..39 { reply(tab, false) }
+  tab.click("Only cloud")
+  expect tab.is_disabled("Another storm")
+  wait(400ms)
+  expect tab.is_enabled("Another storm") and tab.is_visible("Too cautious to tell")
+  expect not tab.overflows_horizontally(css("html"))
+}
+
+test "clicking about at random breaks nothing" {
+  set_time_limit(180s)
+  tab = open_tab("/")
+  tab.set_frame_rate(4)
+  tab.run_random_steps(30)
 }

@@ -12,7 +12,7 @@ pub table label_of(outcome: Outcome) -> Str {
   :found     => "Found"
   :missed    => "Missed"
   :imagined  => "Imagined"
-  :dismissed => "Rightly empty"
+  :dismissed => "Empty"
 }
 
 fn x_of(number: Int) -> F64 {

@@ -14,7 +14,7 @@ test "each window is shown as it was answered, and only a real bow comes out in 
     (true, true) => "Found"
     (true, false) => "Missed"
     (false, true) => "Imagined"
-    (false, false) => "Rightly empty"
+    (false, false) => "Empty"
   })
 
   expect tab.texts(css(".tile")) == labels.map(label => copy label)

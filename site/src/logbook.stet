@@ -53,6 +53,7 @@ pub view Logbook() {
       <data_table.Table table={@table} label="Your logbook">
         view cell(entry, field) {
           match field {
+            "number" => "No. {entry.number}"
             "verdict" => "{entry.verdict.title}"
             "limit" => if entry.limit is some(limit) { "{scoring.limit_text(limit)}" } else { "–" }
             else => "{@table.cell_text(entry, field)}"

@@ -12,7 +12,8 @@ test "a finished watch is listed once, above the earlier ones, and is saved" wit
   open_first_window(tab)
   _ = play(tab, (_, _) => false)
   tab.press("n")
-  expect tab.texts(css("tbody tr")) == ["8 Too cautious to tell – 0 0", "7 Sharp sight 3.2 1 66"]
+  expect tab.texts(css("tbody tr"))
+    == ["No. 8 Too cautious to tell – 0 0", "No. 7 Sharp sight 3.2 1 66"]
 
   saved = json.decode<Book>(tab.stored(:local, "logbook") else panic("nothing was saved"))
   expect saved.entries.map(entry => entry.number) == [8, 7]

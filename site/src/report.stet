@@ -38,7 +38,8 @@ pub view Report(result: Assessment) {
           value={edit @boost}
         />
       </label>
-      <button class="primary" on.click={watch.start_over()}>
+      // A double tap on the last window would land here, and throw the report away.
+      <button class="primary" disabled={watch.is_shut} on.click={watch.start_over()}>
         <Icon name={icons.cloud_rain}/>"Another storm"
       </button>
     </footer>

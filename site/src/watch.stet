@@ -67,7 +67,8 @@ pub fn start_looking() {
 pub fn answer(says_yes: Bool) {
   if @phase != :looking or @is_shut { return }
   @windows.answer(says_yes)
-  if @windows.is_over() { finish() } else { open_window() }
+  open_window()
+  if @windows.is_over() { finish() }
 }
 
 fn finish() {
