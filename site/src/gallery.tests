@@ -1,7 +1,16 @@
-import test_tabs { css, role, wait }
+import test_tabs { BrowserTab, css, role, wait }
 import ./helpers { at_first_window, color_in, color_on_page, play_well, storm_of }
 
 with test_tabs
+
+// How much greener a tile's boosted layer is than the one under it, where a bow would cross.
+fn boost_in_tile(tab: BrowserTab, number: Int, window: Porthole) -> Int {
+  tile = ".gallery li:nth-child({number + 1})"
+  scale = tab.bounding_box(css("{tile} .layers")).width / F64(porthole.side)
+  (x, y) = (scale * F64(window.crossing.x), scale * F64(window.crossing.y))
+  tab.color_at(css("{tile} .boosted"), x, y).g
+    - tab.color_at(css("{tile} .pane:first-child"), x, y).g
+}
 
 test "each window is shown as it was answered, and only a real bow comes out in the boost" {
   set_time_limit(180s)
@@ -24,6 +33,9 @@ test "each window is shown as it was answered, and only a real bow comes out in 
     window = Porthole(storm, number)
     (x, y) = (window.crossing.x, window.crossing.y)
     sky = color_in(window.plain.bytes, porthole.side, x, y)
+    in_tile = boost_in_tile(tab, number, window)
+    expect if outcome == :imagined { in_tile == 0 } else { in_tile > 40 }
+
     tab.click("Window {number + 1}: {labels[number]}")
     story = tab.texts(css("dialog p")).join("")
     shown = color_on_page(tab, role(:img, "What you were shown"), x, y)

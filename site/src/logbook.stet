@@ -36,7 +36,7 @@ fn Book.add(edit self, result: Assessment) {
 
 pub view Logbook() {
   live columns = [
-    data_table.column("number", "Watch"),
+    data_table.column("number", "Watch", width: 96),
     data_table.column("verdict", "Verdict", sortable: false),
     data_table.column("limit", "Faintest color", numeric: true),
     data_table.column("imagined", "Bows imagined", numeric: true),

@@ -17,7 +17,7 @@ pub view Briefing() {
     <hgroup>
       <h2>"Now for the windows"</h2>
       <p>
-        "You'll look through {window_count} of them, and half are empty. A bow can cross at any slant. "
+        "You'll look through {window_count} of them, and half are empty. The bow's place and slant vary. "
         "It gets fainter as you answer well, until you can't be sure. Say yes only if you see it."
       </p>
     </hgroup>
