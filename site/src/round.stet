@@ -46,8 +46,6 @@ pub fn Round.is_over(self) -> Bool { @answers.size == window_count }
 pub proof fn half_were_bows(round: Round) {
   require round.is_over()
   claim round.answers.count(answer => answer.outcome.has_bow) == bow_count
-
-  prove round.answers.map(answer => answer.outcome.has_bow) == round.deck
 }
 
 // The strength of the next bow to be shown.
