@@ -1,5 +1,9 @@
-import test_tabs { BrowserTab, css }
-import ./helpers { at_first_window, open_first_window, play, play_well, storm_of }
+import test_tabs { BrowserTab, css, wait }
+import ./arcs
+import ./helpers {
+  at_first_window, color_in, color_on_page, open_first_window, play, play_well, storm_of,
+}
+import ./panorama
 
 with test_tabs
 
@@ -20,6 +24,9 @@ test "saying yes to everything scores nothing, and another storm starts afresh" 
 
   tab.click("Another storm")
   expect storm_of(tab) != first_storm
+  wait(100ms)
+  corner = color_in(panorama.plain(storm_of(tab)).bytes, arcs.width, 1100, 50)
+  expect color_on_page(tab, css(".sky"), 1100, 50) == corner
   tab.click("Follow the bows")
   expect tab.texts(css("output")) == ["0°"] and tab.count(css(".placed")) == 0
   for bow in ["inner", "outer"] {

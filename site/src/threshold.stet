@@ -50,3 +50,12 @@ fn likelihood(answers: [Answer], curve: Curve, guessing: F64) -> F64 {
 
   product
 }
+
+test "the same finds count for less from someone who also says yes to empty windows" {
+  bows = List.filled(10, Answer { outcome: :found, strength: 9 })
+    + List.filled(5, Answer { outcome: :found, strength: 4 })
+    + List.filled(5, Answer { outcome: :missed, strength: 4 })
+  dismissed = List.filled(10, Answer { outcome: :dismissed, strength: 4 })
+  imagined = List.filled(10, Answer { outcome: :imagined, strength: 4 })
+  expect fit(bows + imagined + dismissed) > 1.2 * fit(bows + dismissed + dismissed)
+}
