@@ -1,5 +1,6 @@
 import test_tabs { css, open_tab, wait }
-import ./helpers { mark_bows, open_first_window, reply }
+import ./helpers { expect_drawn, mark_bows, open_first_window, reply, storm_of }
+import ./panorama
 
 with test_tabs
 
@@ -8,6 +9,15 @@ test "the inner bow is drawn, with its green at the middle of the band" {
   wait(100ms)
   color = tab.color_at(css(".sky"), 187.0, 428.0)
   expect color.g > color.r + 50 and color.g > color.b + 50
+}
+
+test "the wide sky is the one that was computed, with its bows" {
+  set_time_limit(120s)
+  tab = open_tab("/")
+  tab.click("Follow the bows")
+  wait(100ms)
+  storm = storm_of(tab)
+  expect_drawn(tab, css(".sky"), panorama.with_bows(panorama.plain(storm).bytes, storm), 300)
 }
 
 test "every screen fits a phone, and a double tap on the last window doesn't lose the report" {

@@ -8,9 +8,19 @@ pub fn pen_of(canvas: HTMLCanvasElement) -> CanvasRenderingContext2D {
 
 // `colors` has three bytes for each pixel. They're written as they are, with no blending.
 pub fn put(canvas: HTMLCanvasElement, colors: [u8]) {
-  var opaque = List.filled(colors.size / 3 * 4, u8(255))
-  for i, level in colors { opaque[i + i / 3] = level }
-  pen_of(canvas).put_image_data(ImageData(opaque, canvas.width), 0, 0)
+  pen_of(canvas).put_image_data(ImageData(opaque(colors), canvas.width), 0, 0)
+}
+
+// A canvas takes four bytes for each pixel, of which the last is its opacity.
+fn opaque(colors: [u8]) -> List<u8> {
+  claim result.size == colors.size / 3 * 4
+  claim every i, byte in result {
+    byte == if i % 4 == 3 { 255 } else { colors[i / 4 * 3 + i % 4] }
+  }
+
+  var bytes = List.filled(colors.size / 3 * 4, u8(255))
+  for i, level in colors { bytes[i + i / 3] = level }
+  bytes
 }
 
 // One window of cloud. It's painted when it appears, so give it a key if its pixels may change.

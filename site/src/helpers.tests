@@ -42,6 +42,21 @@ pub fn color_in(bytes: [u8], width: Int, x: Int, y: Int) -> List<Int> {
   List.filled_by(3, channel => Int(bytes[3 * (y * width + x) + channel]))
 }
 
+// Expects a canvas, at its own size on the page, to hold `pixels`. A page test reads just one pixel
+// at a time, so this reads `count` of them from a sequence that's scattered over the whole canvas.
+// As many in a row as the canvas is high meet every row, and likewise for its columns.
+pub fn expect_drawn(tab: BrowserTab, target: Str, pixels: [u8], count: Int, from: Int = 0) {
+  width = tab.attribute(target, "width")?.to_int() else panic("{target} has no width")
+  height = pixels.size / 3 / width
+  expect tab.attribute(target, "height") == "{height}"
+  for step in from..from + count {
+    (x, y) = (463 * step % width, (223 * step + height / 2) % height)
+    color = tab.color_at(target, F64(x) + 0.5, F64(y) + 0.5)
+    expect (x, y, [color.r, color.g, color.b, color.a].list())
+      == (x, y, color_in(pixels, width, x, y) + [255])
+  }
+}
+
 // Answers every window, and returns a round that got the same answers. `says_yes` is given the
 // window's number and the strength of its bow, which is 0 if it has none.
 pub fn play(tab: BrowserTab, says_yes: fn(Int, Int) -> Bool) -> Round {

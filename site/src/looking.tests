@@ -1,5 +1,7 @@
 import test_tabs { BrowserTab, css, open_tab, role, wait }
-import ./helpers { at_first_window, color_in, color_on_page, mark_bows, reply, storm_of }
+import ./helpers {
+  at_first_window, color_in, color_on_page, expect_drawn, mark_bows, reply, storm_of,
+}
 import ./porthole { side }
 
 with test_tabs
@@ -17,11 +19,14 @@ fn strength_drawn(tab: BrowserTab, target: Str, porthole: Porthole) -> Int {
 }
 
 test "the examples show what their captions say" {
+  set_time_limit(120s)
   tab = open_tab("/")
   mark_bows(tab, 80, 60)
   porthole = Porthole(storm_of(tab), window_count)
   expect strength_drawn(tab, role(:img, "An example with a bow"), porthole) == 14
   expect strength_drawn(tab, role(:img, "An example with no bow"), porthole) == 0
+  expect_drawn(tab, role(:img, "An example with a bow"), porthole.pixels(14), side)
+  expect_drawn(tab, role(:img, "An example with no bow"), porthole.plain.bytes, side)
 }
 
 test "the canvas holds the plain sky, or a bow of the stated strength, down to the faintest" {
@@ -38,6 +43,7 @@ test "the canvas holds the plain sky, or a bow of the stated strength, down to t
       expect color_on_page(tab, css(".pane"), 150, y) == color_in(expected, side, 150, y)
     }
 
+    expect_drawn(tab, css(".pane"), expected, 16, from: 16 * number)
     drawn.push(strength)
     reply(tab, strength > 0)
   }
