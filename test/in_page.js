@@ -1,0 +1,73 @@
+// chromium.stet runs this in the page, ahead of the page's own script.
+{
+  // Every run gets the same storms, so that a failure repeats.
+  let seed = 1
+  crypto.getRandomValues = array => {
+    const bytes = new Uint8Array(array.buffer, array.byteOffset, array.byteLength)
+    for (let i = 0; i < bytes.length; i++) bytes[i] = (seed = (seed * 48271) % 2147483647) >> 8
+    return array
+  }
+
+  // While `held` is a list, the page's long timers wait in it. That keeps a window shut for as long
+  // as it takes to look at it, however slow the machine is.
+  let held = null
+  const startTimer = setTimeout
+  window.setTimeout = (run, ms, ...rest) =>
+    startTimer(() => (held && ms >= 100 ? held.push(() => run(...rest)) : run(...rest)), ms)
+
+  const nextFrame = () => new Promise(requestAnimationFrame)
+
+  const find = async (what, look = () => document.querySelector(what)) => {
+    const deadline = performance.now() + 60_000
+    while (!look()) {
+      if (performance.now() > deadline) throw new Error(`${what} never appeared`)
+      await nextFrame()
+    }
+    return look()
+  }
+
+  const labelOf = element => element.ariaLabel ?? element.textContent
+  const control = label =>
+    find(label, () => [...document.querySelectorAll("button, input")].find(it => labelOf(it) == label && !it.disabled))
+
+  window.probe = {
+    holdTimers: () => void (held = []),
+
+    releaseTimers() {
+      for (const run of held) startTimer(run)
+      held = null
+    },
+
+    waitFor: async selector => void (await find(selector)),
+    text: async selector => (await find(selector)).textContent,
+
+    async click(label) {
+      (await control(label)).click()
+      await nextFrame()
+    },
+
+    async slide(label, value) {
+      Object.assign(await control(label), { value }).dispatchEvent(new Event("input", { bubbles: true }))
+      await nextFrame()
+    },
+
+    // Lets every fade finish, and gives the element's place on the page.
+    async bringIntoView(selector) {
+      const element = await find(selector)
+      element.scrollIntoView({ block: "center", behavior: "instant" })
+      await Promise.allSettled(document.getAnimations().map(animation => animation.finished))
+      const box = element.getBoundingClientRect()
+      const [x, y, width, height] = [box.x + scrollX, box.y + scrollY, box.width, box.height].map(Math.round)
+      return JSON.stringify({ x, y, width, height, scale: 1 })
+    },
+
+    // Both are in base64, and the result has three bytes for each pixel.
+    async decodePng(png) {
+      const picture = await createImageBitmap(new Blob([Uint8Array.from(atob(png), c => c.charCodeAt())]))
+      const pen = new OffscreenCanvas(picture.width, picture.height).getContext("2d")
+      pen.drawImage(picture, 0, 0)
+      const colors = pen.getImageData(0, 0, picture.width, picture.height).data.filter((_, i) => i % 4 != 3)
+      return btoa(Array.from(colors, level => String.fromCharCode(level)).join(""))
+    },
+  }
+}

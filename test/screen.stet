@@ -1,0 +1,53 @@
+// Plays a watch on the built site, and compares screenshots with the computed pixels, every one of
+// them. A page test can read a canvas, but can't tell what the styles have done to it.
+import /site/src/porthole { Porthole, side }
+import /site/src/round { Round, window_count }
+import ./chromium { Browser }
+import ./watcher { check_window }
+
+const pane = ".eyepiece .pane"
+
+// This is #747c8a all over.
+const shut_window: List<u8> = List.filled_by(3 * side * side, i => [u8(0x74), 0x7c, 0x8a][i % 3])
+
+fn main() {
+  var browser = chromium.open_site()
+  storm = watcher.storm_of(edit browser)
+  browser.click("Follow the bows")
+  watcher.mark_bows(edit browser, 80, 60)
+
+  example = Porthole(storm, window_count)
+  check_window(edit browser, "the example bow", "figure:first-child .pane", example.pixels(14))
+  check_window(edit browser, "the example cloud", "figure:last-child .pane", example.plain.bytes)
+
+  _ = look_through_windows(edit browser, storm)
+  browser.close()
+}
+
+// This watcher is right until the bow is at its faintest, and then errs at every third window.
+fn look_through_windows(edit browser: Browser, storm: Int) -> Round {
+  var round = Round(storm), button = "Open the first window"
+  while not round.is_over() {
+    number = round.answers.size
+    if number == 12 { browser.resize(360, 640) }
+    if number == 24 { browser.resize(1280, 800) }
+
+    _ = browser.run("holdTimers")
+    browser.click(button)
+    check_window(edit browser, "shut window {number + 1}", pane, shut_window)
+
+    _ = browser.run("releaseTimers")
+    browser.wait_for(".eyepiece:not(.shut)")
+    pixels = Porthole(storm, number).pixels(round.bow())
+    check_window(edit browser, "window {number + 1}", pane, pixels)
+
+    is_wrong = number >= 30 and number % 3 == 0
+    says_yes = (round.bow() is not none) != is_wrong
+    button = if says_yes { "A bow" } else { "Only cloud" }
+    round.answer(says_yes)
+  }
+
+  if not round.answers.any(answer => answer.bow() == 1) { panic("the faintest bow wasn't tried") }
+  browser.click(button)
+  round
+}
