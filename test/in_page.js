@@ -41,6 +41,21 @@
     waitFor: async selector => void (await find(selector)),
     text: async selector => (await find(selector)).textContent,
 
+    // The whole document, less what the earlier answers account for: their ticks, the window's
+    // number, and the ladder's rung.
+    unexplainedMarkup(answered, strength) {
+      const page = document.documentElement.cloneNode(true)
+      page.querySelectorAll(".eyepiece path").forEach((tick, i) => {
+        if (i < answered) tick.classList.remove("answered", "yes")
+        if (!tick.classList.length) tick.removeAttribute("class")
+      })
+      for (const rung of page.querySelectorAll(".ladder li")) {
+        if (rung.textContent == strength) rung.ariaCurrent = "false"
+      }
+      const markup = page.outerHTML.replace(`Window ${+answered + 1} of`, "Window ? of")
+      return `${location.href} has its focus on ${document.activeElement.tagName} in ${markup}`
+    },
+
     async click(label) {
       (await control(label)).click()
       await nextFrame()

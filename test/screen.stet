@@ -2,7 +2,7 @@
 // them. A page test can read a canvas, but can't tell what the styles have done to it.
 import /site/src/porthole { Porthole, side }
 import /site/src/round { Round, window_count }
-import ./chromium { Browser }
+import ./chromium { Browser, give_up }
 import ./watcher { check_window }
 
 const pane = ".eyepiece .pane"
@@ -27,6 +27,7 @@ fn main() {
 // This watcher is right until the bow is at its faintest, and then errs at every third window.
 fn look_through_windows(edit browser: Browser, storm: Int) -> Round {
   var round = Round(storm), button = "Open the first window"
+  var first_markup = Map<Bool, Text>()
   while not round.is_over() {
     number = round.answers.size
     if number == 12 { browser.resize(360, 640) }
@@ -35,11 +36,13 @@ fn look_through_windows(edit browser: Browser, storm: Int) -> Round {
     _ = browser.run("holdTimers")
     browser.click(button)
     check_window(edit browser, "shut window {number + 1}", pane, shut_window)
+    check_no_hint(edit browser, edit first_markup, round, is_open: false)
 
     _ = browser.run("releaseTimers")
     browser.wait_for(".eyepiece:not(.shut)")
     pixels = Porthole(storm, number).pixels(round.bow())
     check_window(edit browser, "window {number + 1}", pane, pixels)
+    check_no_hint(edit browser, edit first_markup, round, is_open: true)
 
     is_wrong = number >= 30 and number % 3 == 0
     says_yes = (round.bow() is not none) != is_wrong
@@ -50,4 +53,13 @@ fn look_through_windows(edit browser: Browser, storm: Int) -> Round {
   if not round.answers.any(answer => answer.bow() == 1) { panic("the faintest bow wasn't tried") }
   browser.click(button)
   round
+}
+
+// Windows with a bow and without all have to have the markup that the first one had, shut and open.
+fn check_no_hint(edit browser: Browser, edit first: Map<Bool, Text>, round: Round, is_open: Bool) {
+  markup = browser.run("unexplainedMarkup", ["{round.answers.size}", "{round.strength()}"])
+  expected = first.get_or_insert(is_open, markup)
+  if markup == expected { return }
+  new_tags = markup.split('<').list().filter(tag => not expected.contains("<{tag}"))
+  give_up("window {round.answers.size + 1}'s markup differs from the first's: {new_tags.join(" ")}")
 }

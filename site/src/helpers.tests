@@ -1,6 +1,6 @@
 // Steps that the page tests share.
 import test_tabs { BrowserTab, css, open_tab, wait }
-import ./round { Round }
+import ./round { Answer, Round }
 
 pub fn storm_of(tab: BrowserTab) -> Int {
   digits = tab.texts(css(".storm-number")).join("").strip_prefix("Storm ") else panic("no storm")
@@ -57,11 +57,32 @@ pub fn expect_drawn(tab: BrowserTab, target: Str, pixels: [u8], count: Int, from
   }
 }
 
+// Expects all that the page says, and every tick, to follow from the earlier answers alone. So none
+// of it can tell whether the waiting window has a bow.
+pub fn expect_no_hint(tab: BrowserTab, storm: Int, answers: [Answer], strength: Int) {
+  expect tab.screen() == """
+    at /
+    The Last of the Rainbow Follow Look Reveal Storm {storm}
+    Is there any bow in this window?
+    Window {answers.size + 1} of 40
+    (A window of cloud)
+    [A bow: A bowY] [Only cloud: Only cloudN]
+    If there's a bow, its strength is
+    24\n14\n9\n6\n4\n3\n2\n1
+    """
+
+  expect tab.texts(css(".ladder [aria-current=true]")) == ["{strength}"]
+  expect tab.count(css(".answered")) == answers.size
+  expect tab.count(css(".yes")) == answers.count(answer => answer.outcome.said_yes)
+}
+
 // Answers every window, and returns a round that got the same answers. `says_yes` is given the
 // window's number and the strength of its bow, which is 0 if it has none.
 pub fn play(tab: BrowserTab, says_yes: fn(Int, Int) -> Bool) -> Round {
-  var round = Round(storm_of(tab))
+  storm = storm_of(tab)
+  var round = Round(storm)
   while not round.is_over() {
+    expect_no_hint(tab, storm, round.answers, round.strength())
     answer = says_yes(round.answers.size, round.bow() else 0)
     reply(tab, answer)
     round.answer(answer)

@@ -21,14 +21,13 @@ pub view Briefing() {
         "It gets fainter as you answer well, until you can't be sure. Say yes only if you see it."
       </p>
     </hgroup>
-    // The two examples share a cloud that isn't used in the round.
     <div class="examples">
       <figure>
-        <Peephole number={window_count} bow={14} label="An example with a bow"/>
+        <Example bow={14} label="An example with a bow"/>
         <figcaption>"A bow"</figcaption>
       </figure>
       <figure>
-        <Peephole number={window_count} bow={none} label="An example with no bow"/>
+        <Example bow={none} label="An example with no bow"/>
         <figcaption>"Only cloud"</figcaption>
       </figure>
     </div>
@@ -42,7 +41,7 @@ pub view Briefing() {
 }
 
 pub view Question() {
-  live number = watch.windows.answers.size
+  live number = watch.answers.size
 
   <section class="looking">
     <hgroup>
@@ -51,7 +50,7 @@ pub view Question() {
     </hgroup>
     <div class="eyepiece" class.shut={watch.is_shut}>
       <Progress/>
-      <Peephole key={@number} number={@number} bow={watch.windows.bow()} label="A window of cloud"/>
+      <Pane key={@number} pixels={watch.waiting_pixels} role="img" aria-label="A window of cloud"/>
     </div>
     <div class="row answers">
       for command in commands key command.id {
@@ -64,15 +63,16 @@ pub view Question() {
   </section>
 }
 
-view Peephole(number: Int, bow: Strength?, label: Str) {
-  <Pane pixels={Porthole(watch.storm, number).pixels(bow)} role="img" aria-label={label}/>
+// The examples share a cloud that isn't used in the round.
+view Example(bow: Strength?, label: Str) {
+  <Pane pixels={Porthole(watch.storm, window_count).pixels(bow)} role="img" aria-label={label}/>
 }
 
 // A tick for each window, round the edge. It shows what was said, and never whether that was right.
 view Progress() {
   <svg viewBox="-172 -172 344 344" aria-hidden="true">
     for i in 0..window_count {
-      answer = watch.windows.answers.get(i)
+      answer = watch.answers.get(i)
       <path
         d="M 0 -157 v -11"
         transform="rotate({360 * i / window_count})"
@@ -88,7 +88,7 @@ view Ladder() {
     <span id="ladder">"If there's a bow, its strength is"</span>
     <ol aria-labelledby="ladder">
       for strength in staircase.strengths() {
-        <li aria-current={if strength == watch.windows.strength() { "true" } else { "false" }}>
+        <li aria-current={if strength == watch.strength { "true" } else { "false" }}>
           "{strength}"
         </li>
       }

@@ -20,7 +20,7 @@ pub view Report(result: Assessment) {
         </hgroup>
         <Figures result={result}/>
       </div>
-      <Chart answers={watch.windows.answers} limit={result.limit}/>
+      <Chart answers={watch.answers} limit={result.limit}/>
     </section>
     <Unveiling limit={result.limit} boost={@boost}/>
     <Gallery boost={@boost}/>

@@ -4,6 +4,7 @@ import ./background
 import ./clouds { Sky }
 import ./logbook
 import ./panorama
+import ./porthole { Porthole }
 import ./round { Round }
 import ./scoring { Assessment }
 
@@ -22,7 +23,12 @@ pub var scene: Scene? = none
 // How far each bow has been followed. A bow has no entry until its marker has been moved.
 pub var marks = Map<Bow, Degrees>()
 
-pub var windows = Round(@storm)
+// The round knows whether the waiting window has a bow. It's private, so that a view is told that
+// only by the window's pixels, and can't give it away.
+var windows = Round(@storm)
+pub live answers = @windows.answers
+pub live strength = @windows.strength()
+pub live waiting_pixels = Porthole(@storm, @answers.size).pixels(@windows.bow())
 
 // Each window is shut for a moment before it opens. A second press can't answer one unseen, and its
 // cloud can't be compared with the last.
