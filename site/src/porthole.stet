@@ -4,7 +4,7 @@ import random
 import vectors { vec3 }
 import ./clouds { Clouds, Sky }
 import ./spectrum
-import ./staircase { Strength }
+import ./staircase { Strength, brightest }
 
 // The page shows the circle that fits in a square of this many pixels.
 pub const side = 288
@@ -13,6 +13,7 @@ const byte_count = 3 * side * side
 const bow_radius = 480
 const unit = 1024
 
+type StrengthOrZero = Int where 0 <= it <= brightest
 type NearMiddle = Int where side / 2 - 40 <= it <= side / 2 + 40
 type Direction = Int where -unit <= it <= unit
 
@@ -58,9 +59,12 @@ pub fn Porthole.pixels(self, bow: Strength?) -> List<u8> {
       and every i, byte in result { (Int(byte) - @plain.bytes[i]).abs() <= strength }
   }
 
-  strength = bow else return @plain.bytes
+  // An empty window gets a bow of no strength, or it would give itself away by coming sooner.
+  claim Crossing.change.calls.size == byte_count
+
+  strength: StrengthOrZero = bow else 0
   shown = List.filled_by(byte_count, i => u8(Int(@plain.bytes[i]) + @crossing.change(i, strength)))
-  prove shown[green_at_crossing] > @plain.bytes[green_at_crossing]
+  prove Int(shown[green_at_crossing]) == @plain.bytes[green_at_crossing] + strength
   shown
 }
 
@@ -70,7 +74,7 @@ pub fn is_in_view(pixel: Int) -> Bool {
 }
 
 // How much a bow changes one byte of the window.
-fn Crossing.change(self, byte: Size, strength: Strength) -> Int {
+fn Crossing.change(self, byte: Size, strength: StrengthOrZero) -> Int {
   require byte < byte_count
   claim -strength <= result <= strength
   claim if byte == 3 * (@y * side + @x) + 1 { result == strength }
