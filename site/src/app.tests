@@ -20,6 +20,13 @@ test "the wide sky is the one that was computed, with its bows" {
   expect_drawn(tab, css(".sky"), panorama.with_bows(panorama.plain(storm).bytes, storm), 300)
 }
 
+test "each visit gets a storm of its own" {
+  tab = open_tab("/")
+  first_storm = storm_of(tab)
+  tab.reload()
+  expect storm_of(tab) != first_storm
+}
+
 test "every screen fits a phone, and a double tap on the last window doesn't lose the report" {
   set_time_limit(120s)
   tab = open_tab("/")

@@ -14,7 +14,7 @@ fn number_in(tab: BrowserTab, target: Str, attribute: Str) -> F64 {
 }
 
 test "saying yes to everything scores nothing, and another storm starts afresh" {
-  set_time_limit(120s)
+  set_time_limit(240s)
   tab = at_first_window()
   first_storm = storm_of(tab)
   _ = play(tab, (_, _) => true)
@@ -36,6 +36,11 @@ test "saying yes to everything scores nothing, and another storm starts afresh" 
 
   open_first_window(tab)
   expect tab.is_visible("Window 1 of 40")
+
+  // These answers are right only if the bows come in the new storm's own order.
+  _ = play(tab, (_, strength) => strength > 0)
+  expect figures(tab)[2..] == ["20 of 20", "0 in 20 empty windows"]
+  expect tab.texts(css("tbody tr")).size == 2
 }
 
 test "the figures and the chart describe the answers that were given" {
