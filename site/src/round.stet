@@ -37,7 +37,16 @@ pub fn Round.new(seed: Int) -> Round {
   var deck = List.filled(bow_count, true) + List.filled(bow_count, false)
   var rng = random.new(seed)
   rng.shuffle(edit deck)
+  while count_changes(deck) < fewest_changes { rng.shuffle(edit deck) }
   Round { deck, staircase: Staircase(), answers: [] }
+}
+
+// Each step down takes a change from a bow to an empty window, or back. With fewer than this, which
+// is about one shuffle in 350, even someone who is always right may meet no faint bows.
+const fewest_changes = 12
+
+fn count_changes(deck: [Bool]) -> Int {
+  List.filled_by(window_count - 1, i => deck[i] != deck[i + 1]).count(differs => differs)
 }
 
 pub fn Round.is_over(self) -> Bool { @answers.size == window_count }

@@ -20,11 +20,23 @@ fn crowd(sight: F64, eagerness: F64) -> List<Assessment> {
 const blind = 1e9
 
 test "someone who is always right reaches the faintest bows" {
-  var round = Round(1)
-  while not round.is_over() { round.answer(round.bow() is not none) }
-  result = assess(round)
+  result = flawless_watch(1)
   expect result.tally == Tally { found: 20, missed: 0, imagined: 0, dismissed: 20 }
   expect result.verdict == :sharp and result.score >= 90
+}
+
+fn flawless_watch(storm: Int) -> Assessment {
+  var round = Round(storm)
+  while not round.is_over() { round.answer(round.bow() is not none) }
+  assess(round)
+}
+
+test "someone who is always right is called sharp, whatever the storm" (storm: Int) {
+  expect flawless_watch(storm).verdict == :sharp
+}
+
+test "a storm whose first shuffle has long runs of bows still lets sharp sight show" {
+  expect flawless_watch(each(228_230, 958_991)).verdict == :sharp
 }
 
 test "someone who finds every bow of 4, and none fainter, has a limit of 4" {
