@@ -9,6 +9,35 @@ with test_tabs
 
 fn figures(tab: BrowserTab) -> List<Text> { tab.texts(css(".figures dd")) }
 
+// The verdict and its explanation, as they're read together.
+fn verdict(tab: BrowserTab) -> Text { tab.texts(css(".summary hgroup")).join("") }
+
+table wording(verdict: Verdict) -> Str {
+  :sharp    => "Sharp sight You found very faint bows, and knew an empty sky when you saw one. That's seeing, and not wishing."
+  :steady   => "Steady sight You told bows from empty sky far better than guessing would. A darker room may take you further."
+  :eager    => "Eager guessing You said yes to a third or more of the empty windows, so your yes tells little. Next time, wait until you see the curve."
+  :cautious => "Too cautious to tell Empty sky didn't fool you, but you found too few bows to measure. Next time, say yes to a faint one."
+  :unclear  => "Lost in the cloud Your answers show no strength at which you could tell a bow from cloud. Try a brighter screen, and take your time."
+}
+
+test "each verdict has its own explanation" {
+  for given in Verdict.all { expect "{given.title} {meaning_of(given)}" == wording(given) }
+}
+
+test "a watcher who is never fooled but sees only strong bows is steady, and is told why" {
+  set_time_limit(120s)
+  tab = at_first_window()
+  _ = play(tab, (_, strength) => strength >= 9)
+  expect verdict(tab) == wording(:steady)
+
+  // 20 + 80 × ln(24 / 9) / ln(24) is 45.
+  expect figures(tab)[..2] == ["9.0 parts in 255", "45 of 100"]
+  expect tab.texts(css(".parts [aria-current=step]")) == ["Reveal"]
+
+  tab.click("How this was measured")
+  expect tab.has_text(css("details"), "takes 6% off it. A score of 60 or more is sharp.")
+}
+
 fn number_in(tab: BrowserTab, target: Str, attribute: Str) -> F64 {
   tab.attribute(target, attribute)?.to_float() else panic("{target} has no {attribute}")
 }
@@ -19,6 +48,7 @@ test "saying yes to everything scores nothing, and another storm starts afresh" 
   first_storm = storm_of(tab)
   _ = play(tab, (_, _) => true)
   expect tab.texts(css(".verdict")) == ["Eager guessing"]
+  expect verdict(tab) == wording(:eager)
   expect figures(tab) == ["Not measured", "0 of 100", "20 of 20", "20 in 20 empty windows"]
   expect tab.count(css(".limit")) == 0
 
@@ -52,6 +82,8 @@ test "the figures and the chart describe the answers that were given" {
   // 20 + 80 × ln(24 / 4) / ln(24) is 65, and 6% off that leaves 61.
   expect figures(tab) == ["4.0 parts in 255", "61 of 100", "{found} of 20", "1 in 20 empty windows"]
   expect tab.texts(css(".verdict")) == ["Sharp sight"]
+  expect verdict(tab) == wording(:sharp)
+  expect tab.texts(css(".legend li")) == ["Found", "Missed", "Imagined", "Empty", "Your limit"]
 
   // The top is at 14 and the bottom at 194, and a halving of strength is 39.3 lower.
   heights = Map.of(

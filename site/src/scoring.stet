@@ -52,6 +52,20 @@ pub fn assess(round: Round) -> Assessment {
   claim if 3 * imagined >= bow_count { result.score < 60 and result.verdict != :sharp }
   claim if found - imagined < 7 { result.score == 0 and result.limit is none }
 
+  // The report's explanation of each verdict is true of the answers.
+  claim match result.verdict {
+    :sharp | :steady => result.limit is not none and 3 * imagined < bow_count
+    :eager => 3 * imagined >= bow_count
+    :cautious => result.limit is none and imagined <= 1
+    :unclear => result.limit is none and imagined > 1
+  }
+
+  claim (result.verdict == :sharp) == (result.score >= 60)
+  claim if result.limit is none { result.score == 0 }
+
+  // Whoever says yes to a third of the empty windows, and to most windows, is told so.
+  claim if 3 * imagined >= bow_count and found + imagined > bow_count { result.verdict == :eager }
+
   // One lucky yes can't set the limit.
   claim if result.limit is some(limit) {
     answers.count(answer => answer.outcome == :found and 10 * answer.strength <= limit) >= 2

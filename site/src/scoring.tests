@@ -88,6 +88,16 @@ test "a score follows the limit, less 6% for each imagined bow" {
   expect [score_of(10, 1), score_of(49, 2), score_of(10, 17)] == [94, 52, 0]
 }
 
+test "worse sight or another imagined bow never scores more, and sharp means a limit under 5" {
+  for limit in 10..240 {
+    for imagined in 0..20 {
+      score = score_of(limit, imagined)
+      expect score_of(limit + 1, imagined) <= score and score_of(limit, imagined + 1) <= score
+      expect score < 60 or limit < 50
+    }
+  }
+}
+
 test "each verdict starts where it says" {
   fair = Tally { found: 15, missed: 5, imagined: 6, dismissed: 14 }
   expect verdict_of(fair, 40, 60) == :sharp and verdict_of(fair, 40, 59) == :steady
