@@ -32,6 +32,9 @@ pub fn boost(plain: Sky, shown: [u8], gain_at: fn(Int) -> Gain) -> List<u8> {
 fn stretch(sky: u8, shown: u8, gain: Gain) -> u8 {
   claim if shown > sky { result >= shown } else { result <= shown }
 
+  // The difference grows by the whole gain, unless it runs into black or white.
+  claim result is 0 | 255 or (10 * (Int(result) - sky) - gain * (Int(shown) - sky)).abs() < 10
+
   u8((Int(sky) + (Int(shown) - sky) * gain / 10).clamp(0, 255))
 }
 

@@ -9,6 +9,10 @@ pub data Evidence { plain: List<u8>, shown: List<u8>, boosted: List<u8>, changed
 pub fn Evidence.of(window: Porthole, answer: Answer) -> Evidence {
   claim (result.boosted == result.plain) == not answer.outcome.has_bow
 
+  // The report shows the very pixels that were answered, and counts none in an empty window.
+  claim result.plain == window.plain.bytes and result.shown == window.pixels(answer.bow())
+  claim (result.changed_pixels == 0) == not answer.outcome.has_bow
+
   shown = window.pixels(answer.bow())
   gain = contrast.gain_for(F64(answer.strength))
   Evidence {
@@ -21,14 +25,23 @@ pub fn Evidence.of(window: Porthole, answer: Answer) -> Evidence {
 
 // The corners of the square are never shown, so they don't count.
 fn count_changed(plain: [u8], shown: [u8]) -> Int {
+  require shown.size == plain.size == 3 * porthole.side * porthole.side
+  claim (result == 0) == looks_same(plain, shown, plain.size / 3)
+
   var changed = 0
   for pixel in 0..plain.size / 3 {
+    invariant changed >= 0 and (changed == 0) == looks_same(plain, shown, pixel)
+
     first = 3 * pixel
     is_same = plain[first..first + 3] == shown[first..first + 3]
     if porthole.is_in_view(pixel) and not is_same { changed += 1 }
   }
 
   changed
+}
+
+spec fn looks_same(plain: [u8], shown: [u8], pixels: Int) -> Bool {
+  every i in 0..3 * pixels { plain[i] == shown[i] or not porthole.is_in_view(i / 3) }
 }
 
 test "only pixels inside the circle are counted, and each of them once" {

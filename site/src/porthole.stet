@@ -51,6 +51,9 @@ pub fn Porthole.pixels(self, bow: Strength?) -> List<u8> {
   // An empty window is exactly the plain sky, and one with a bow never is.
   claim (result == @plain.bytes) == (bow is none)
 
+  // The crossing, where a bow always shows, is inside the circle that the watcher sees.
+  claim is_in_view(green_at_crossing / 3)
+
   // A bow is just as strong as it's said to be. It gets there near the middle, and nowhere passes
   // it.
   claim result.size == byte_count

@@ -24,6 +24,16 @@ pub type Round { deck: List<Bool>, staircase: Staircase, pub readonly answers: L
   // Nobody sees a fainter bow until they've said both yes and no.
   claim @staircase.strength() == brightest
     or (@answers.any(a => a.outcome == :found) and @answers.any(a => a.outcome == :dismissed))
+  // The strength, which the page shows, follows from the answers so far and hints at nothing to
+  // come.
+  claim @staircase == staircase_after(@answers)
+
+spec fn staircase_after(answers: [Answer]) -> Staircase {
+  last = answers.last() else return Staircase()
+  var staircase = staircase_after(answers[..answers.size - 1])
+  staircase.record(last.outcome)
+  staircase
+}
 
 spec fn ends_in_two_right(answers: [Answer]) -> Bool {
   answers.size >= 2
@@ -58,15 +68,25 @@ pub proof fn half_were_bows(round: Round) {
 }
 
 // The strength of the next bow to be shown.
-pub fn Round.strength(self) -> Strength { @staircase.strength() }
+pub fn Round.strength(self) -> Strength {
+  claim result == staircase_after(@answers).strength()
+
+  @staircase.strength()
+}
 
 // The strength of the bow in the window that's waiting for an answer, or none if it has no bow.
 pub fn Round.bow(self) -> Strength? {
+  claim (result is not none) == (@answers.size < window_count and @deck[@answers.size])
+  claim if result is some(strength) { strength == @strength() }
+
   if not @is_over() and @deck[@answers.size] { @strength() } else { none }
 }
 
 // The strength of the bow that was in this window, or none if it was empty.
 pub fn Answer.bow(self) -> Strength? {
+  claim (result is not none) == (@outcome == :found or @outcome == :missed)
+  claim if result is some(strength) { strength == @strength }
+
   if @outcome.has_bow { @strength } else { none }
 }
 
@@ -78,8 +98,11 @@ pub fn Round.answer(edit self, said_yes: Bool) {
     @answers.size == old @answers.size + 1
       and @answers[..@answers.size - 1] == old @answers
       and @answers[@answers.size - 1].bow() == old @bow()
+      and @answers[@answers.size - 1].strength == old @strength()
       and @answers[@answers.size - 1].outcome.said_yes == said_yes
   }
+
+  claim @deck == old @deck
 
   if @is_over() { return }
   outcome = Outcome.of(@deck[@answers.size], said_yes)

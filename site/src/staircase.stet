@@ -32,6 +32,8 @@ pub table Outcome | has_bow: Bool | said_yes: Bool {
 
 pub fn Outcome.of(has_bow: Bool, said_yes: Bool) -> Outcome {
   claim result.has_bow == has_bow and result.said_yes == said_yes
+  claim (result == :found) == (has_bow and said_yes)
+  claim (result == :imagined) == (said_yes and not has_bow)
 
   match (has_bow, said_yes) {
     (true, true) => :found
@@ -51,7 +53,11 @@ pub fn Outcome.is_right(self) -> Bool {
 pub type Staircase { rung: Rung = 0, pub readonly run: Outcome? = none }
   claim @run is none or @run == :found or @run == :dismissed
 
-pub fn Staircase.new() -> Staircase { Staircase {} }
+pub fn Staircase.new() -> Staircase {
+  claim result.strength() == brightest and result.run is none
+
+  Staircase {}
+}
 
 pub fn Staircase.strength(self) -> Strength { strength_at(@rung) }
 
