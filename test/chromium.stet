@@ -87,6 +87,7 @@ pub fn Browser.run(edit self, function: Str, arguments: [Text] = []) -> Text {
 }
 
 pub fn Browser.wait_for(edit self, selector: Str) { _ = @run("waitFor", [selector]) }
+pub fn Browser.wait_for_paint(edit self, canvas: Str) { _ = @run("waitForPaint", [canvas]) }
 pub fn Browser.click(edit self, label: Str) { _ = @run("click", [label]) }
 pub fn Browser.slide(edit self, label: Str, value: Int) { _ = @run("slide", [label, "{value}"]) }
 pub fn Browser.text(edit self, selector: Str) -> Text { @run("text", [selector]) }

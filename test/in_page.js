@@ -39,7 +39,13 @@
     },
 
     waitFor: async selector => void (await find(selector)),
+    label: async selector => labelOf(await find(selector)),
     text: async selector => (await find(selector)).textContent,
+
+    async waitForPaint(selector) {
+      const pen = (await find(selector)).getContext("2d")
+      await find(`paint on ${selector}`, () => pen.getImageData(0, 0, 1, 1).data[3])
+    },
 
     // The whole document, less what the earlier answers account for: their ticks, the window's
     // number, and the ladder's rung.

@@ -14,13 +14,15 @@ fn main() {
   var browser = chromium.open_site()
   storm = watcher.storm_of(edit browser)
   browser.click("Follow the bows")
-  watcher.mark_bows(edit browser, 80, 60)
+  watcher.check_sky(edit browser, storm)
+  watcher.mark_bows(edit browser)
 
   example = Porthole(storm, window_count)
   check_window(edit browser, "the example bow", "figure:first-child .pane", example.pixels(14))
   check_window(edit browser, "the example cloud", "figure:last-child .pane", example.plain.bytes)
 
-  _ = look_through_windows(edit browser, storm)
+  round = look_through_windows(edit browser, storm)
+  watcher.check_report(edit browser, storm, round.answers)
   browser.close()
 }
 
