@@ -9,6 +9,8 @@ import json
 pub type Browser {
   process: Children<Int>,
   site: Path,
+  has_workers: Bool,
+  pub readonly worker_requests: Int = 0,
   unread: List<u8> = [],
   last_id: Int = 0,
   session: Text? = none,
@@ -36,7 +38,8 @@ pub fn give_up(reason: Str) -> never {
   panic("a check failed")
 }
 
-pub fn open_site() -> Browser {
+// Without `has_workers`, every request for the workers' script fails.
+pub fn open_site(has_workers: Bool = true) -> Browser {
   site = Env.get("SITE") else panic("run this by `stet test --scripts`")
   options = exec.Start {
     input: :pipe,
@@ -48,7 +51,7 @@ pub fn open_site() -> Browser {
   var process = Children<Int>.new(max_queued_bytes: 64 << 20)
   _ = process.add(0, exec.start(exec.any_program("sh", ["-c", launcher]), options), timeout: 9m)
 
-  var browser = Browser { process, site: "{site}" }
+  var browser = Browser { process, site: "{site}", has_workers }
   _ = browser.call("Fetch.enable")
   target = browser.call("Target.createTarget", `{"url":"about:blank"}`).at("targetId").text()
   attached =
@@ -142,12 +145,14 @@ fn Browser.receive(edit self) -> json.Tree {
 fn Browser.serve(edit self, paused: json.Node) {
   id = paused.at("requestId").text()
   url = paused.at("request").at("url").text()
-  name = url.strip_prefix(origin) else {
+  is_for_worker = url.contains("worker")
+  if is_for_worker { @worker_requests += 1 }
+  if not url.starts_with(origin) or (is_for_worker and not @has_workers) {
     _ = @send("Fetch.failRequest", json.fill(`{"requestId":?,"errorReason":"Failed"}`, id))
     return
   }
 
-  file = if name.is_empty() { "index.html" } else { name }
+  file = if url == origin { "index.html" } else { url[origin.size..] }
   var path = copy @site
   for part in file.split('/') { path = "{path}/{part}" }
   response = json.fill(

@@ -1,0 +1,27 @@
+// When no worker can be loaded, the page has to paint the same skies by itself.
+import /site/src/round { Round }
+import ./chromium { give_up }
+import ./watcher
+
+fn main() {
+  var browser = chromium.open_site(has_workers: false)
+  storm = watcher.storm_of(edit browser)
+
+  // The storm clears only once there's a sky behind it.
+  browser.wait_for(".stage:has(.sky):not(:has(.rain))")
+  watcher.check_sky(edit browser, storm)
+  if browser.worker_requests == 0 { give_up("the page never tried to load a worker") }
+
+  browser.click("Follow the bows")
+  watcher.mark_bows(edit browser)
+  browser.click("Open the first window")
+  var round = Round(storm)
+  while not round.is_over() {
+    browser.wait_for(".eyepiece:not(.shut)")
+    browser.click("A bow")
+    round.answer(true)
+  }
+
+  watcher.check_report(edit browser, storm, round.answers)
+  browser.close()
+}
