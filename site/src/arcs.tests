@@ -28,3 +28,7 @@ test "a point beyond either foot goes to that foot" {
   expect nearest_place(600.0, 0.0) == 74
   expect nearest_place(-50.0, 900.0) == 0 and nearest_place(1300.0, 900.0) == span
 }
+
+test "where a bow ends varies from storm to storm, so it can't be learned" (bow: Bow) {
+  expect Set.of(List.filled_by(200, storm => Arc(storm, bow).end)).size >= 30
+}

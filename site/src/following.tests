@@ -1,4 +1,5 @@
 import test_tabs { BrowserTab, css, open_tab }
+import ./helpers { mark_bows }
 
 with test_tabs
 
@@ -62,4 +63,13 @@ test "the keyboard alone can mark both bows" {
   }
 
   expect tab.is_visible("Now for the windows")
+}
+
+test "the briefing leads back to the outer bow's mark, and the header follows along" {
+  tab = open_tab("/")
+  mark_bows(tab, 80, 60)
+  expect tab.texts(css(".parts [aria-current=step]")) == ["Look"]
+  tab.click("Back")
+  expect tab.is_visible("Follow the outer bow") and place(tab) == "60°"
+  expect tab.texts(css(".parts [aria-current=step]")) == ["Follow"]
 }

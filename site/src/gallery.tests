@@ -12,6 +12,14 @@ fn boost_in_tile(tab: BrowserTab, number: Int, window: Porthole) -> Int {
     - tab.color_at(css("{tile} .pane:first-child"), x, y).g
 }
 
+// The color under a tile's boosted layer, which is all that shows once the boost is turned off.
+fn unboosted_in_tile(tab: BrowserTab, number: Int, x: Int, y: Int) -> List<Int> {
+  pane = css(".gallery li:nth-child({number + 1}) .pane:first-child")
+  scale = tab.bounding_box(pane).width / F64(porthole.side)
+  color = tab.color_at(pane, scale * (F64(x) + 0.5), scale * (F64(y) + 0.5))
+  [color.r, color.g, color.b]
+}
+
 test "each window is shown as it was answered, and only a real bow comes out in the boost" {
   set_time_limit(180s)
   tab = at_first_window()
@@ -55,6 +63,17 @@ test "each window is shown as it was answered, and only a real bow comes out in 
 
     tab.press("escape")
     expect tab.count(css("dialog")) == 0
+    expect unboosted_in_tile(tab, number, x, y) == shown
+  }
+
+  for (outcome, story) in [
+    (Outcome.found, "You said there was a bow, and there was."),
+    (Outcome.dismissed, "You said it was only cloud, and it was. 0 pixels differ"),
+  ] {
+    number = answers.find_where(answer => answer.outcome == outcome) else panic("none was given")
+    tab.click("Window {number + 1}: {labels[number]}")
+    expect tab.texts(css("dialog hgroup")).join("").starts_with("Window {number + 1} {story}")
+    tab.click("Close")
   }
 
   tab.type("Contrast boost", "50")

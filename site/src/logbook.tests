@@ -1,5 +1,5 @@
 import test_tabs { css, open_blank_tab }
-import ./helpers { mark_bows, open_first_window, play }
+import ./helpers { mark_bows, open_first_window, play, play_well }
 
 const earlier = `{"entries":[{"number":7,"verdict":"sharp","limit":32,"score":66,"imagined":1}]}`
 
@@ -17,6 +17,19 @@ test "a finished watch is listed once, above the earlier ones, and is saved" wit
 
   saved = json.decode<Book>(tab.stored(:local, "logbook") else panic("nothing was saved"))
   expect saved.entries.map(entry => entry.number) == [8, 7]
+}
+
+test "a watch that another tab finishes meanwhile is kept, even if this tab never heard of it"
+    with test_tabs {
+  set_time_limit(120s)
+  tab = open_blank_tab()
+  tab.store(:local, "logbook", "not a logbook")
+  tab.visit("/")
+  mark_bows(tab, 80, 60)
+  open_first_window(tab)
+  tab.store(:local, "logbook", earlier, is_heard: false)
+  _ = play_well(tab)
+  expect tab.texts(css("tbody tr")) == ["No. 8 Sharp sight 4.0 1 61", "No. 7 Sharp sight 3.2 1 66"]
 }
 
 test "a full logbook drops its oldest entry" {

@@ -73,6 +73,16 @@ test "a double click answers one window" {
   expect progress(tab) == "Window 2 of 40" and tab.count(css(".answered.yes")) == 0
 }
 
+test "a window stays shut for about a third of a second, and takes no answer until it opens" {
+  tab = at_first_window()
+  tab.press("n")
+  wait(300ms)
+  tab.press("y")
+  expect progress(tab) == "Window 2 of 40" and tab.count(css(".shut")) == 1
+  wait(100ms)
+  expect tab.count(css(".shut")) == 0
+}
+
 test "a key that's held down answers one window" {
   key = each("y", "enter")
   tab = at_first_window()

@@ -32,3 +32,5 @@ test "the two bows turn their red sides to each other" {
   [outer_red, _, outer_blue] = changes_at(sky, 10, Bow.outer.radius - 20.0) else panic("three")
   expect outer_red > 20 and outer_blue < 0
 }
+
+test "each storm has a sky of its own" { expect plain(storm) != plain(storm + 1) }

@@ -33,3 +33,10 @@ test "a window's cloud comes back the same, and differs from every other's" {
   expect Porthole(7, 3).plain != Porthole(7, 4).plain
   expect Porthole(7, 3).plain != Porthole(8, 3).plain
 }
+
+test "a bow's place and slant vary from window to window" {
+  crossings = List.filled_by(8, number => Porthole(7, number).crossing)
+  expect Set.of(crossings.map(crossing => crossing.x)).size >= 6
+  expect Set.of(crossings.map(crossing => crossing.y)).size >= 6
+  expect Set.of(crossings.map(crossing => crossing.out_x)).size == 8
+}

@@ -91,9 +91,13 @@ test "the figures and the chart describe the answers that were given" {
     row => row,
   )
   expect number_in(tab, css(".limit"), "y1") == 115.5
+  corners = (tab.attribute(css("polyline"), "points") else "").words().list().map(at => copy at)
+  expect corners.size == 40
+  expect tab.texts(css(".chart text")) == ["24", "14", "9", "6", "4", "3", "2", "1"]
   for i, answer in answers {
     dot = css(".chart circle:nth-of-type({i + 1}).is-{answer.outcome.name}")
     expect number_in(tab, dot, "cy") == heights.get(answer.strength)
     expect number_in(tab, dot, "cx").is_near(40.0 + 14.1 * F64(i), 0.2)
+    expect corners[i] == "{number_in(tab, dot, "cx")},{number_in(tab, dot, "cy")}"
   }
 }

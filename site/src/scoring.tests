@@ -46,6 +46,21 @@ test "someone who finds every bow of 4, and none fainter, has a limit of 4" {
   expect 40 <= limit <= 41
 }
 
+// Finds all 20 bows, and imagines one in each of the last `imagined` empty windows.
+fn all_found(imagined: Int) -> Assessment {
+  var round = Round(1), empties = 0
+  while not round.is_over() {
+    if round.bow() is none { empties += 1 }
+    round.answer(round.bow() is not none or empties > 20 - imagined)
+  }
+
+  assess(round)
+}
+
+test "a lead of seven over chance is the least that earns a score" {
+  expect all_found(13).score > 0 and all_found(14).score == 0
+}
+
 test "the same answer to every window scores nothing" (seed: Int) {
   expect watch(seed, blind, 1.0) == Assessment {
     tally: Tally { found: 20, missed: 0, imagined: 20, dismissed: 0 },
