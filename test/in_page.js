@@ -16,6 +16,7 @@
     startTimer(() => (held && ms >= 100 ? held.push(() => run(...rest)) : run(...rest)), ms)
 
   const nextFrame = () => new Promise(requestAnimationFrame)
+  const fadesEnded = () => Promise.allSettled(document.getAnimations().map(animation => animation.finished))
 
   const find = async (what, look = () => document.querySelector(what)) => {
     const deadline = performance.now() + 60_000
@@ -41,6 +42,13 @@
     waitFor: async selector => void (await find(selector)),
     label: async selector => labelOf(await find(selector)),
     text: async selector => (await find(selector)).textContent,
+
+    // The first element that has a place on the page, but that a style has made invisible.
+    async firstInvisible() {
+      await fadesEnded()
+      const isInvisible = it => it.checkVisibility() && !it.checkVisibility({ opacityProperty: true, visibilityProperty: true })
+      return [...document.querySelectorAll(".page *")].find(isInvisible)?.cloneNode().outerHTML
+    },
 
     async waitForPaint(selector) {
       const pen = (await find(selector)).getContext("2d")
@@ -76,7 +84,7 @@
     async bringIntoView(selector) {
       const element = await find(selector)
       element.scrollIntoView({ block: "center", behavior: "instant" })
-      await Promise.allSettled(document.getAnimations().map(animation => animation.finished))
+      await fadesEnded()
       const box = element.getBoundingClientRect()
       const [x, y, width, height] = [box.x + scrollX, box.y + scrollY, box.width, box.height].map(Math.round)
       return JSON.stringify({ x, y, width, height, scale: 1 })

@@ -15,13 +15,16 @@ fn main() {
   storm = watcher.storm_of(edit browser)
   browser.click("Follow the bows")
   watcher.check_sky(edit browser, storm)
+  check_all_visible(edit browser)
   watcher.mark_bows(edit browser)
 
   example = Porthole(storm, window_count)
   check_window(edit browser, "the example bow", "figure:first-child .pane", example.pixels(14))
   check_window(edit browser, "the example cloud", "figure:last-child .pane", example.plain.bytes)
+  check_all_visible(edit browser)
 
   round = look_through_windows(edit browser, storm)
+  check_all_visible(edit browser)
   watcher.check_report(edit browser, storm, round.answers)
   browser.close()
 }
@@ -45,6 +48,7 @@ fn look_through_windows(edit browser: Browser, storm: Int) -> Round {
     pixels = Porthole(storm, number).pixels(round.bow())
     check_window(edit browser, "window {number + 1}", pane, pixels)
     check_no_hint(edit browser, edit first_markup, round, is_open: true)
+    check_all_visible(edit browser)
 
     is_wrong = number >= 30 and number % 3 == 0
     says_yes = (round.bow() is not none) != is_wrong
@@ -64,4 +68,9 @@ fn check_no_hint(edit browser: Browser, edit first: Map<Bool, Text>, round: Roun
   if markup == expected { return }
   new_tags = markup.split('<').list().filter(tag => not expected.contains("<{tag}"))
   give_up("window {round.answers.size + 1}'s markup differs from the first's: {new_tags.join(" ")}")
+}
+
+fn check_all_visible(edit browser: Browser) {
+  element = browser.run("firstInvisible")
+  if not element.is_empty() { give_up("{element} can't be seen") }
 }
