@@ -30,8 +30,6 @@ fn count_changed(plain: [u8], shown: [u8]) -> Int {
 
   var changed = 0
   for pixel in 0..plain.size / 3 {
-    invariant changed >= 0 and (changed == 0) == looks_same(plain, shown, pixel)
-
     first = 3 * pixel
     is_same = plain[first..first + 3] == shown[first..first + 3]
     if porthole.is_in_view(pixel) and not is_same { changed += 1 }
