@@ -46,6 +46,22 @@ test "someone who finds every bow of 4, and none fainter, has a limit of 4" {
   expect 40 <= limit <= 41
 }
 
+// Sees every bow of strength `sight` or more, and says yes to every window once the ladder is
+// lower.
+fn hopeful_watch(storm: Int, sight: Int) -> Assessment {
+  var round = Round(storm)
+  while not round.is_over() {
+    round.answer(round.bow() is not none or round.strength() < sight)
+  }
+
+  assess(round)
+}
+
+test "saying yes to every window at strength 2 isn't seeing bows of 2" {
+  result = hopeful_watch(8, 3)
+  expect result.limit == 30 and result.verdict == :steady
+}
+
 // Finds all 20 bows, and imagines one in each of the last `imagined` empty windows.
 fn all_found(imagined: Int) -> Assessment {
   var round = Round(1), empties = 0
