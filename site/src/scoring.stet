@@ -71,6 +71,14 @@ pub fn assess(round: Round) -> Assessment {
     answers.count(answer => answer.outcome == :found and 10 * answer.strength <= limit) >= 2
   }
 
+  // Nor can saying yes to every window that faint. Among those, a bow got a yes more often than an
+  // empty window did.
+  claim if result.limit is some(limit) {
+    answers.any(answer => 10 * answer.strength <= limit and not answer.outcome.said_yes)
+  }
+
+  claim if result.limit is some(limit) { beats_guessing(answers, limit) }
+
   proof half_were_bows(round)
   proof tally_adds_up(round.answers)
   tally = tally_of(round.answers)
@@ -82,6 +90,15 @@ pub fn assess(round: Round) -> Assessment {
 
   score = if limit is some(faintest) { score_of(faintest, tally.imagined) } else { 0 }
   Assessment { tally, limit, score, verdict: verdict_of(tally, limit, score) }
+}
+
+spec fn beats_guessing(answers: [Answer], limit: Limit) -> Bool {
+  faint = answers.filter(answer => 10 * answer.strength <= limit)
+  found = faint.count(answer => answer.outcome == :found)
+  imagined = faint.count(answer => answer.outcome == :imagined)
+  bows = found + faint.count(answer => answer.outcome == :missed)
+  empties = imagined + faint.count(answer => answer.outcome == :dismissed)
+  found * empties > imagined * bows
 }
 
 fn tally_of(answers: [Answer]) -> Tally {

@@ -1,13 +1,14 @@
 import random
 
 // Plays a round as someone who sees three bows in four at `sight`, and who says yes at the rate
-// `eagerness` when they see nothing. Their curve is logistic, unlike the one that's fitted.
-fn watch(seed: Int, sight: F64, eagerness: F64) -> Assessment {
+// `eagerness` when they see nothing and the ladder is below `guesses_below`. Their curve is
+// logistic, unlike the one that's fitted.
+fn watch(seed: Int, sight: F64, eagerness: F64, guesses_below: F64 = 25.0) -> Assessment {
   var round = Round(seed), rng = random.stream(seed, 1)
   while not round.is_over() {
     odds = 3.0 * (F64(round.bow() else 0) / sight).powi(4)
     sees = rng.chance(odds / (1.0 + odds))
-    round.answer(sees or rng.chance(eagerness))
+    round.answer(sees or (F64(round.strength()) < guesses_below and rng.chance(eagerness)))
   }
 
   assess(round)
@@ -99,6 +100,14 @@ test "the limit is close to a simulated watcher's real one" {
 
   // The rung above 2 is 3, which is exactly the limit of someone who found only one bow of 2.
   expect ratios.count(ratio => 0.66 < ratio <= 1.5) >= 180
+  expect 0.85 < ratios.sorted()[ratios.size / 2] < 1.15
+}
+
+test "guessing only once the bows are too faint to see doesn't make the limit fainter" {
+  (sight, eagerness) = (each(2.0, 4.0, 8.0, 14.0), each(0.5, 0.8, 1.0))
+  results = List.filled_by(200, seed => watch(seed, sight, eagerness, guesses_below: sight))
+  ratios = results.filter_map(result => result.limit).map(l => F64(l) / 10.0 / sight)
+  expect ratios.count(ratio => 0.66 < ratio <= 1.5) >= 140
   expect 0.85 < ratios.sorted()[ratios.size / 2] < 1.15
 }
 
