@@ -118,20 +118,25 @@ proof fn tally_adds_up(answers: [Answer]) {
   if answers.size > 0 { tally_adds_up(answers[..answers.size - 1]) }
 }
 
-// The fitted threshold, raised if need be until two bows that faint were really found.
+// The fitted threshold, raised if need be until the windows that faint bear it out.
 fn limit_of(answers: [Answer]) -> Limit? {
   claim if result is some(limit) {
     answers.count(answer => answer.outcome == :found and 10 * answer.strength <= limit) >= 2
+      and answers.any(answer => 10 * answer.strength <= limit and not answer.outcome.said_yes)
+      and beats_guessing(answers, limit)
   }
 
   fitted = (10.0 * threshold.fit(answers)).round().to_int_clamped(10, 1000)
   for limit in fitted..=10 * brightest {
-    found = answers.count(answer => answer.outcome == :found and 10 * answer.strength <= limit)
-    if found >= 2 { return limit }
+    faint = tally_of(answers.filter(answer => 10 * answer.strength <= limit))
+    if faint.found >= 2 and faint.favors_bows() { return limit }
   }
 
   none
 }
+
+// Whether the odds of a yes were higher with a bow than without.
+fn Tally.favors_bows(self) -> Bool { @found * @dismissed > @imagined * @missed }
 
 // The brightest bow is worth 20 points and the faintest 100. Each halving between adds the same.
 fn score_of(limit: Limit, imagined: Size) -> Score {
