@@ -38,6 +38,21 @@ test "a watcher who is never fooled but sees only strong bows is steady, and is 
   expect tab.has_text(css("details"), "takes 6% off it. A score of 60 or more is sharp.")
 }
 
+test "a watcher who imagined a bow isn't told that empty sky didn't fool them" {
+  set_time_limit(120s)
+  tab = at_first_window()
+  var empties = 0
+  _ = play(tab, (_, strength) => {
+    if strength == 0 { empties += 1 }
+    strength == 0 and empties == 1
+  })
+
+  expect figures(tab)[3] == "1 in 20 empty windows"
+  expect verdict(tab)
+    == "Too cautious to tell Empty sky fooled you only once, but you found too few bows to measure. "
+      + "Next time, say yes to a faint one."
+}
+
 fn number_in(tab: BrowserTab, target: Str, attribute: Str) -> F64 {
   tab.attribute(target, attribute)?.to_float() else panic("{target} has no {attribute}")
 }
