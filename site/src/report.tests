@@ -4,6 +4,7 @@ import ./helpers {
   at_first_window, color_in, color_on_page, open_first_window, play, play_well, storm_of,
 }
 import ./panorama
+import ./round { Round }
 
 with test_tabs
 
@@ -22,6 +23,55 @@ table wording(verdict: Verdict) -> Str {
 
 test "each verdict has its own explanation" {
   for given in Verdict.all { expect "{given.title} {meaning_of(given)}" == wording(given) }
+}
+
+// What has to be so for the report to say each sentence. Advice is always allowed.
+fn is_true_of(result: Assessment, sentence: Str) -> Bool {
+  (found, imagined) = (result.tally.found, result.tally.imagined)
+  is_very_faint = result.limit is some(limit) and limit < 50
+  match sentence {
+    "You found very faint bows, and knew an empty sky when you saw one" =>
+      is_very_faint and imagined == 0
+    "That's seeing, and not wishing" => result.limit is not none and imagined == 0
+    "You told bows from empty sky far better than guessing would" => found - imagined >= 7
+    "You said yes to a third or more of the empty windows, so your yes tells little" =>
+      3 * imagined >= 20
+    "Empty sky didn't fool you, but you found too few bows to measure" =>
+      result.limit is none and imagined == 0
+    "Your answers show no strength at which you could tell a bow from cloud" => found - imagined < 7
+    else =>
+      ["Next time, ", "Try a ", "A darker room may "].any(start => sentence.starts_with(start))
+  }
+}
+
+// Says yes to the first `found` bows, and to the last `imagined` empty windows.
+fn assessment_with(found: Int, imagined: Int) -> Assessment {
+  var round = Round(1)
+  while not round.is_over() {
+    bows = round.answers.count(answer => answer.outcome.has_bow)
+    empties = round.answers.size - bows
+    round.answer(if round.bow() is none { empties >= 20 - imagined } else { bows < found })
+  }
+
+  scoring.assess(round)
+}
+
+test "every sentence of an explanation is true, whatever was found and imagined" {
+  var verdicts = Set<Verdict>(), untrue = Set<Text>()
+  for found in 0..=20 {
+    for imagined in 0..=20 {
+      result = assessment_with(found, imagined)
+      verdicts.add(result.verdict)
+      for sentence in meaning_of(result.verdict).split('.') {
+        if not sentence.is_blank() and not is_true_of(result, sentence.trim()) {
+          untrue.add(sentence.trim())
+        }
+      }
+    }
+  }
+
+  expect untrue == Set()
+  expect verdicts.size == Verdict.all.size
 }
 
 test "a watcher who is never fooled but sees only strong bows is steady, and is told why" {
