@@ -16,7 +16,7 @@ pub view Report(result: Assessment) {
       <div class="stack">
         <hgroup>
           <h2 class="verdict" tabindex="-1" autofocus>{result.verdict.title}</h2>
-          <p>{meaning_of(result.verdict)}</p>
+          <p>{meaning_of(result.verdict, result.tally.imagined)}</p>
         </hgroup>
         <Figures result={result}/>
       </div>
@@ -46,12 +46,14 @@ pub view Report(result: Assessment) {
   </div>
 }
 
-table meaning_of(verdict: Verdict) -> Str {
-  :sharp    => "You found very faint bows, and knew an empty sky when you saw one. That's seeing, and not wishing."
-  :steady   => "You told bows from empty sky far better than guessing would. A darker room may take you further."
-  :eager    => "You said yes to a third or more of the empty windows, so your yes tells little. Next time, wait until you see the curve."
-  :cautious => "Empty sky didn't fool you, but you found too few bows to measure. Next time, say yes to a faint one."
-  :unclear  => "Your answers show no strength at which you could tell a bow from cloud. Try a brighter screen, and take your time."
+table meaning_of(verdict: Verdict, imagined: Size) -> Str {
+  :sharp    | 0 => "You found very faint bows, and knew an empty sky when you saw one. That's seeing, and not wishing."
+  :sharp    | _ => "You found very faint bows. Empty sky fooled you too, and that cost you some of your score."
+  :steady   | _ => "You told bows from empty sky far better than guessing would. A darker room may take you further."
+  :eager    | _ => "You said yes to a third or more of the empty windows, so your yes tells little. Next time, wait until you see the curve."
+  :cautious | 0 => "Empty sky didn't fool you, but you found too few bows to measure. Next time, say yes to a faint one."
+  :cautious | _ => "Empty sky fooled you only once, but you found too few bows to measure. Next time, say yes to a faint one."
+  :unclear  | _ => "Your answers show no strength at which you could reliably tell a bow from cloud. Try a brighter screen, and take your time."
 }
 
 view Figures(result: Assessment) {

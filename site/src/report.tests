@@ -13,16 +13,19 @@ fn figures(tab: BrowserTab) -> List<Text> { tab.texts(css(".figures dd")) }
 // The verdict and its explanation, as they're read together.
 fn verdict(tab: BrowserTab) -> Text { tab.texts(css(".summary hgroup")).join("") }
 
+// These are for a watcher who imagined no bows, unless the verdict needs some.
 table wording(verdict: Verdict) -> Str {
   :sharp    => "Sharp sight You found very faint bows, and knew an empty sky when you saw one. That's seeing, and not wishing."
   :steady   => "Steady sight You told bows from empty sky far better than guessing would. A darker room may take you further."
   :eager    => "Eager guessing You said yes to a third or more of the empty windows, so your yes tells little. Next time, wait until you see the curve."
   :cautious => "Too cautious to tell Empty sky didn't fool you, but you found too few bows to measure. Next time, say yes to a faint one."
-  :unclear  => "Lost in the cloud Your answers show no strength at which you could tell a bow from cloud. Try a brighter screen, and take your time."
+  :unclear  => "Lost in the cloud Your answers show no strength at which you could reliably tell a bow from cloud. Try a brighter screen, and take your time."
 }
 
 test "each verdict has its own explanation" {
-  for given in Verdict.all { expect "{given.title} {meaning_of(given)}" == wording(given) }
+  for given in Verdict.all {
+    expect "{given.title} {meaning_of(given, 0)}" == wording(given)
+  }
 }
 
 // What has to be so for the report to say each sentence. Advice is always allowed.
@@ -33,12 +36,17 @@ fn is_true_of(result: Assessment, sentence: Str) -> Bool {
     "You found very faint bows, and knew an empty sky when you saw one" =>
       is_very_faint and imagined == 0
     "That's seeing, and not wishing" => result.limit is not none and imagined == 0
+    "You found very faint bows" => is_very_faint
+    "Empty sky fooled you too, and that cost you some of your score" => imagined > 0
+    "Empty sky fooled you only once, but you found too few bows to measure" =>
+      result.limit is none and imagined == 1
     "You told bows from empty sky far better than guessing would" => found - imagined >= 7
     "You said yes to a third or more of the empty windows, so your yes tells little" =>
       3 * imagined >= 20
     "Empty sky didn't fool you, but you found too few bows to measure" =>
       result.limit is none and imagined == 0
-    "Your answers show no strength at which you could tell a bow from cloud" => found - imagined < 7
+    "Your answers show no strength at which you could reliably tell a bow from cloud" =>
+      result.limit is none
     else =>
       ["Next time, ", "Try a ", "A darker room may "].any(start => sentence.starts_with(start))
   }
@@ -62,7 +70,7 @@ test "every sentence of an explanation is true, whatever was found and imagined"
     for imagined in 0..=20 {
       result = assessment_with(found, imagined)
       verdicts.add(result.verdict)
-      for sentence in meaning_of(result.verdict).split('.') {
+      for sentence in meaning_of(result.verdict, imagined).split('.') {
         if not sentence.is_blank() and not is_true_of(result, sentence.trim()) {
           untrue.add(sentence.trim())
         }
@@ -135,6 +143,7 @@ test "saying yes to everything scores nothing, and another storm starts afresh" 
   // These answers are right only if the bows come in the new storm's own order.
   _ = play(tab, (_, strength) => strength > 0)
   expect figures(tab)[2..] == ["20 of 20", "0 in 20 empty windows"]
+  expect verdict(tab) == wording(:sharp)
   expect tab.texts(css("tbody tr")).size == 2
 }
 
@@ -147,7 +156,9 @@ test "the figures and the chart describe the answers that were given" {
   // 20 + 80 × ln(24 / 4) / ln(24) is 65, and 6% off that leaves 61.
   expect figures(tab) == ["4.0 parts in 255", "61 of 100", "{found} of 20", "1 in 20 empty windows"]
   expect tab.texts(css(".verdict")) == ["Sharp sight"]
-  expect verdict(tab) == wording(:sharp)
+  expect verdict(tab)
+    == "Sharp sight You found very faint bows. "
+      + "Empty sky fooled you too, and that cost you some of your score."
   expect tab.texts(css(".legend li")) == ["Found", "Missed", "Imagined", "Empty", "Your limit"]
 
   // The top is at 14 and the bottom at 194, and a halving of strength is 39.3 lower.

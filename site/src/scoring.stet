@@ -52,7 +52,7 @@ pub fn assess(round: Round) -> Assessment {
   claim if 3 * imagined >= bow_count { result.score < 60 and result.verdict != :sharp }
   claim if found - imagined < 7 { result.score == 0 and result.limit is none }
 
-  // The report's explanation of each verdict is true of the answers.
+  // Each verdict fits the answers.
   claim match result.verdict {
     :sharp | :steady => result.limit is not none and 3 * imagined < bow_count
     :eager => 3 * imagined >= bow_count
