@@ -55,6 +55,16 @@
       await find(`paint on ${selector}`, () => pen.getImageData(0, 0, 1, 1).data[3])
     },
 
+    // This is what a browser does to a canvas when its graphics process restarts.
+    async wipe(selector) {
+      for (const canvas of document.querySelectorAll(selector)) {
+        canvas.dispatchEvent(new Event("contextlost"))
+        canvas.getContext("2d").reset()
+        canvas.dispatchEvent(new Event("contextrestored"))
+      }
+      await nextFrame()
+    },
+
     // The whole document, less what the earlier answers account for: their ticks, the window's
     // number, and the ladder's rung.
     unexplainedMarkup(answered, strength) {

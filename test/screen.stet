@@ -47,6 +47,11 @@ fn look_through_windows(edit browser: Browser, storm: Int) -> Round {
     browser.wait_for(".eyepiece:not(.shut)")
     pixels = Porthole(storm, number).pixels(round.bow())
     check_window(edit browser, "window {number + 1}", pane, pixels)
+    if number == 0 {
+      _ = browser.run("wipe", [pane])
+      check_window(edit browser, "the wiped window", pane, pixels)
+    }
+
     check_no_hint(edit browser, edit first_markup, round, is_open: true)
     check_all_visible(edit browser)
 
