@@ -65,6 +65,16 @@
       await nextFrame()
     },
 
+    // Wipes every canvas but the rain's, which is never the same twice, and names the kinds that
+    // don't come back as they were.
+    async lostToWipe() {
+      const still = "canvas:not(.rain)"
+      const before = [...document.querySelectorAll(still)].map(canvas => [canvas, canvas.toDataURL()])
+      await probe.wipe(still)
+      const lost = before.filter(([canvas, picture]) => canvas.isConnected && canvas.toDataURL() != picture)
+      return [...new Set(lost.map(([canvas]) => canvas.className))].join(", ")
+    },
+
     // The whole document, less what the earlier answers account for: their ticks, the window's
     // number, and the ladder's rung.
     unexplainedMarkup(answered, strength) {

@@ -13,19 +13,25 @@ const shut_window: List<u8> = List.filled_by(3 * side * side, i => [u8(0x74), 0x
 fn main() {
   var browser = chromium.open_site()
   storm = watcher.storm_of(edit browser)
+  browser.wait_for(".sky")
+  check_repainted(edit browser)
   browser.click("Follow the bows")
   watcher.check_sky(edit browser, storm)
   check_all_visible(edit browser)
+  check_repainted(edit browser)
   watcher.mark_bows(edit browser)
 
   example = Porthole(storm, window_count)
   check_window(edit browser, "the example bow", "figure:first-child .pane", example.pixels(14))
   check_window(edit browser, "the example cloud", "figure:last-child .pane", example.plain.bytes)
   check_all_visible(edit browser)
+  check_repainted(edit browser)
 
   round = look_through_windows(edit browser, storm)
   check_all_visible(edit browser)
   watcher.check_report(edit browser, storm, round.answers)
+  browser.click(browser.run("label", [".tile"]))
+  check_repainted(edit browser)
   browser.close()
 }
 
@@ -78,4 +84,11 @@ fn check_no_hint(edit browser: Browser, edit first: Map<Bool, Text>, round: Roun
 fn check_all_visible(edit browser: Browser) {
   element = browser.run("firstInvisible")
   if not element.is_empty() { give_up("{element} can't be seen") }
+}
+
+fn check_repainted(edit browser: Browser) {
+  lost = browser.run("lostToWipe")
+  if not lost.is_empty() {
+    give_up("these canvases don't come back after a wipe: {lost}")
+  }
 }
