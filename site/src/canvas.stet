@@ -6,9 +6,21 @@ pub fn pen_of(canvas: HTMLCanvasElement) -> CanvasRenderingContext2D {
   canvas.get_context("2d") else panic("this browser has no 2D canvas")
 }
 
+// A browser wipes its canvases when its graphics process restarts, so this paints now and again
+// after each wipe. It never returns, and ends with the `on.mount` that awaits it.
+pub fn keep_painted(canvas: HTMLCanvasElement, paint: fn(CanvasRenderingContext2D)) {
+  loop {
+    paint(pen_of(canvas))
+    _ = await canvas.next_contextrestored()
+  }
+}
+
 // `colors` has three bytes for each pixel. They're written as they are, with no blending.
-pub fn put(canvas: HTMLCanvasElement, colors: [u8]) {
-  pen_of(canvas).put_image_data(ImageData(opaque(colors), canvas.width), 0, 0)
+pub fn show(canvas: HTMLCanvasElement, colors: [u8]) {
+  await keep_painted(
+    canvas,
+    pen => pen.put_image_data(ImageData(opaque(colors), canvas.width), 0, 0),
+  )
 }
 
 // A canvas takes four bytes for each pixel, of which the last is its opacity.
@@ -25,5 +37,11 @@ fn opaque(colors: [u8]) -> List<u8> {
 
 // One window of cloud. It's painted when it appears, so give it a key if its pixels may change.
 pub view Pane(pixels: List<u8>, ...canvas) {
-  <canvas class="pane" width={side} height={side} on.mount={put(element, pixels)} ...></canvas>
+  <canvas
+    class="pane"
+    width={side}
+    height={side}
+    on.mount={await show(element, pixels)}
+    ...
+  ></canvas>
 }

@@ -17,11 +17,15 @@ const ridges: List<Ridge> = [
 ]
 
 pub view Land(storm: Int) {
-  <canvas class="land" width={width} height={height} on.mount={paint(element, storm)}></canvas>
+  <canvas
+    class="land"
+    width={width}
+    height={height}
+    on.mount={await canvas.keep_painted(element, pen => paint(pen, storm))}
+  ></canvas>
 }
 
-fn paint(element: HTMLCanvasElement, storm: Int) {
-  pen = canvas.pen_of(element)
+fn paint(pen: CanvasRenderingContext2D, storm: Int) {
   var rng = random.new(storm)
   for ridge in ridges {
     outline = Noise { grid_spacing: 520.0, seed: rng.next(), octaves: 4, gain: 0.42 }

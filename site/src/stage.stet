@@ -14,7 +14,7 @@ pub view Stage(children: view()) {
         height={height}
         role="img"
         aria-label="Two rainbows rise on the left, and fade into cloud"
-        on.mount={canvas.put(element, scene.shown)}
+        on.mount={await canvas.show(element, scene.shown)}
       ></canvas>
     }
     children()

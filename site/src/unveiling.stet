@@ -51,7 +51,7 @@ pub view Unveiling(limit: Limit?, boost: Int) {
 
 fn paint_boosted(element: HTMLCanvasElement, scene: watch.Scene, storm: Int) {
   boosted = await background.compute(() => panorama.boosted(scene.plain, scene.shown, storm))
-  canvas.put(element, boosted)
+  await canvas.show(element, boosted)
 }
 
 view Notes(arc: Arc, mark: Int) {

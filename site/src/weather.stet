@@ -42,7 +42,7 @@ pub view Weather() {
         width={width}
         height={height}
         style.opacity={min(1.6 * cover_at(@seconds), 1.0)}
-        on.mount={canvas.put(element, scene.plain.bytes)}
+        on.mount={await canvas.show(element, scene.plain.bytes)}
       ></canvas>
     }
     <canvas
