@@ -1,5 +1,5 @@
 import test_tabs { css, open_tab, wait }
-import ./helpers { expect_drawn, mark_bows, open_first_window, reply, storm_of }
+import ./helpers { at_first_window, expect_drawn, mark_bows, open_first_window, reply, storm_of }
 import ./panorama
 
 with test_tabs
@@ -25,6 +25,13 @@ test "each visit gets a storm of its own" {
   first_storm = storm_of(tab)
   tab.reload()
   expect storm_of(tab) != first_storm
+}
+
+test "the browser asks before a reload throws answers away" {
+  tab = at_first_window()
+  for _ in 0..5 { reply(tab, true) }
+  tab.reload()
+  expect tab.browser_messages() == ["Leave site?"]
 }
 
 test "every screen fits a phone, and a double tap on the last window doesn't lose the report" {
