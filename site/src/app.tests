@@ -34,6 +34,44 @@ test "the browser asks before a reload throws answers away" {
   expect tab.browser_messages() == ["Leave site?"]
 }
 
+// How far a watch has got, in order, and whether it holds anything that isn't in the logbook.
+table Progress | is_unsaved: Bool {
+  welcome      | false
+  unmarked     | false
+  one_mark     | true
+  briefing     | true
+  last_window  | true
+  report       | false
+  next_storm   | false
+}
+
+test "leaving is questioned exactly while a watch has been begun and isn't in the logbook" {
+  set_time_limit(120s)
+  stop = each(Progress.all)
+  tab = open_tab("/")
+  for step in Progress.all[..=Int(stop)] {
+    match step {
+      :welcome => {}
+      :unmarked => tab.click("Follow the bows")
+      :one_mark => tab.type("Place on the inner bow", "80")
+      :briefing => {
+        tab.click("It ends here")
+        tab.type("Place on the outer bow", "60")
+        tab.click("It ends here")
+      }
+      :last_window => {
+        open_first_window(tab)
+        for _ in 0..39 { reply(tab, false) }
+      }
+      :report => reply(tab, false)
+      :next_storm => tab.click("Another storm")
+    }
+  }
+
+  tab.reload()
+  expect tab.browser_messages().has("Leave site?") == stop.is_unsaved
+}
+
 test "every screen fits a phone, and a double tap on the last window doesn't lose the report" {
   set_time_limit(120s)
   tab = open_tab("/")
