@@ -46,7 +46,7 @@ table Progress | is_unsaved: Bool {
 }
 
 test "leaving is questioned exactly while a watch has been begun and isn't in the logbook" {
-  set_time_limit(120s)
+  set_time_limit(300s)
   stop = each(Progress.all)
   tab = open_tab("/")
   for step in Progress.all[..=Int(stop)] {

@@ -1,4 +1,5 @@
 // The state of one watch, from its storm to its report.
+import router
 import ./arcs { Bow, Degrees }
 import ./background
 import ./clouds { Sky }
@@ -42,6 +43,13 @@ task paint_scene {
     plain = panorama.plain(number)
     Scene { plain, shown: panorama.with_bows(plain.bytes, number) }
   })
+}
+
+// Nothing is saved until the last window has been answered.
+task guard_unfinished_watch {
+  run while not @marks.is_empty() and not @windows.is_over()
+
+  await router.ask_before_leaving("Leave this watch unfinished?")
 }
 
 pub fn start_over() {
