@@ -8,20 +8,22 @@ pub type Gain = Int where 10 <= it <= 720
 // The gain that brings a bow of this strength up to about 72, or as near as it can get.
 pub fn gain_for(strength: F64) -> Gain { (720.0 / max(strength, 1.0)).to_int_clamped(10, 720) }
 
-pub fn boost(plain: Sky, shown: [u8], gain_at: fn(Int) -> Gain) -> List<u8> {
-  require shown.size == plain.bytes.size
-
-  // Nothing appears where nothing was, and nothing that was there is lost or turned round.
-  claim result.size == shown.size
-  claim every i, sky in plain.bytes {
+// Nothing appears where nothing was, and nothing that was there is lost or turned round.
+pub spec fn is_faithful(plain: Sky, shown: [u8], boosted: [u8]) -> Bool {
+  boosted.size == shown.size == plain.bytes.size and every i, sky in plain.bytes {
     if shown[i] == sky {
-      result[i] == sky
+      boosted[i] == sky
     } else if shown[i] > sky {
-      result[i] >= shown[i]
+      boosted[i] >= shown[i]
     } else {
-      result[i] <= shown[i]
+      boosted[i] <= shown[i]
     }
   }
+}
+
+pub fn boost(plain: Sky, shown: [u8], gain_at: fn(Int) -> Gain) -> List<u8> {
+  require shown.size == plain.bytes.size
+  claim is_faithful(plain, shown, result)
 
   List.filled_by(shown.size, i => {
     sky = plain.bytes[i]

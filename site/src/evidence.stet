@@ -8,6 +8,7 @@ pub data Evidence { plain: List<u8>, shown: List<u8>, boosted: List<u8>, changed
 // An empty window is boosted just as much as its bow would have been.
 pub fn Evidence.of(window: Porthole, answer: Answer) -> Evidence {
   claim (result.boosted == result.plain) == not answer.outcome.has_bow
+  claim contrast.is_faithful(window.plain, result.shown, result.boosted)
 
   // The report shows the very pixels that were answered, and counts none in an empty window.
   claim result.plain == window.plain.bytes and result.shown == window.pixels(answer.bow())

@@ -50,8 +50,7 @@ fn add_arc(edit sky: List<u8>, arc: Arc) {
 // The fainter a bow is at a place, the more it's boosted there.
 pub fn boosted(sky: Sky, shown: [u8], storm: Int) -> List<u8> {
   require shown.size == sky.bytes.size
-  claim result.size == shown.size
-  claim every i, level in sky.bytes { (result[i] == level) == (shown[i] == level) }
+  claim contrast.is_faithful(sky, shown, result)
 
   (inner, outer) = (Arc(storm, :inner), Arc(storm, :outer))
   between = (inner.bow.radius + outer.bow.radius) / 2.0

@@ -82,6 +82,9 @@ fn Crossing.change(self, byte: Size, strength: StrengthOrZero) -> Int {
   claim -strength <= result <= strength
   claim if byte == 3 * (@y * side + @x) + 1 { result == strength }
 
+  // A strength of 0 takes no shortcut, which would let an empty window come sooner.
+  claim spectrum.tint_at.calls.size == 1 and spectrum.dither.calls.size == 1
+
   pixel = byte / 3
   tint = spectrum.tint_at(@offset(pixel % side, pixel / side), byte % 3)
   spectrum.dither(tint * strength, pixel)
