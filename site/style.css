@@ -70,7 +70,7 @@ figure { margin: 0 }
 figcaption { margin-top: 0.6rem; text-align: center }
 .pane { display: block; width: 100%; height: auto; border-radius: 50% }
 
-/* A window is never scaled, so each of its pixels is shown as it was computed. */
+/* A window keeps its size on every screen, so only zoom or a dense screen resamples its pixels. */
 .eyepiece { position: relative; padding: 28px; margin-inline: -28px }
 .eyepiece .pane { width: 288px; transition: opacity 180ms }
 .eyepiece.shut .pane { opacity: 0; transition: none }

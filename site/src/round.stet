@@ -24,8 +24,7 @@ pub type Round { deck: List<Bool>, staircase: Staircase, pub readonly answers: L
   // Nobody sees a fainter bow until they've said both yes and no.
   claim @staircase.strength() == brightest
     or (@answers.any(a => a.outcome == :found) and @answers.any(a => a.outcome == :dismissed))
-  // The strength, which the page shows, follows from the answers so far and hints at nothing to
-  // come.
+  // The strength, which the page shows, follows from the answers so far.
   claim @staircase == staircase_after(@answers)
 
 spec fn staircase_after(answers: [Answer]) -> Staircase {
