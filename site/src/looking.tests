@@ -1,6 +1,7 @@
 import test_tabs { BrowserTab, css, open_tab, role, wait }
 import ./helpers {
-  at_first_window, color_in, color_on_page, expect_drawn, mark_bows, reply, storm_of,
+  at_first_window, color_in, color_on_page, expect_drawn, mark_bows, open_first_window, reply,
+  storm_of,
 }
 import ./porthole { side }
 
@@ -102,4 +103,29 @@ test "the keys answer nothing until a window is open" {
   tab.press("y")
   wait(1s)
   expect progress(tab) == "Window 1 of 40"
+}
+
+// Expects the whole circle, at its own size, and both buttons to be inside a view of this size.
+fn expect_in_sight(tab: BrowserTab, width: Int, height: Int) {
+  [circle, yes, no] = tab.bounding_boxes(css(".pane, .answers button")) else panic("one is hidden")
+  expect circle.width == 288.0 and circle.height == 288.0
+  expect not circle.overlaps(yes) and not circle.overlaps(no) and not yes.overlaps(no)
+  for (name, box) in [("the circle", circle), ("A bow", yes), ("Only cloud", no)] {
+    is_in_sight =
+      0.0 <= box.x <= F64(width) - box.width and 0.0 <= box.y <= F64(height) - box.height
+    expect (width, height, name, is_in_sight) == (width, height, name, true)
+  }
+}
+
+test "a phone held sideways shows the circle and both buttons at every window" {
+  set_time_limit(120s)
+  (width, height) = each((844, 340), (667, 320))
+  tab = open_tab("/")
+  tab.resize(width, height)
+  mark_bows(tab, 80, 60)
+  open_first_window(tab)
+  for number in 0..window_count {
+    expect_in_sight(tab, width, height)
+    reply(tab, number % 2 == 0)
+  }
 }
