@@ -129,3 +129,30 @@ test "a phone held sideways shows the circle and both buttons at every window" {
     reply(tab, number % 2 == 0)
   }
 }
+
+// The widths are the least, those either side of where the styles change, and a wide one. A page
+// may still be scrolled from the briefing, so each view is tried at both ends of its scrolling.
+test "every view from 667 by 320 up shows the circle and both buttons, however it's scrolled" {
+  set_time_limit(300s)
+  width = each(667, 832, 833, 1920)
+  tab = at_first_window()
+  for height in 320..=800 by 20 {
+    for tried in [height, height + 19] {
+      tab.resize(width, tried)
+      for distance in [1000.0, -1000.0] {
+        tab.scroll_by(css(".eyepiece"), 0.0, distance)
+        expect_in_sight(tab, width, tried)
+      }
+    }
+  }
+}
+
+test "an upright phone and a desktop have the circle in the middle, and the buttons below it" {
+  tab = at_first_window()
+  for (width, height) in [(360, 560), (390, 800), (768, 1024), (1366, 625), (1280, 800)] {
+    tab.resize(width, height)
+    circle = tab.bounding_box(css(".pane"))
+    expect circle.x + 144.0 == F64(width) / 2.0
+    expect tab.bounding_box("A bow").y > circle.y + 288.0
+  }
+}
