@@ -178,3 +178,33 @@ dialog.close-up { width: 60rem; max-width: calc(100vw - 2rem) }
   .end text { font-size: 30px }
   .stage, .unveiling .stage { width: auto; margin-inline: -1rem; max-width: none; border-radius: 0 }
 }
+
+/* A view that's too low for the buttons to go under the circle has everything beside it. The page is
+   no higher than the view, so it can't be left scrolled from the briefing. */
+
+@media (min-width: 640px) and (height < 38.75rem) {
+  .page:has(.eyepiece) {
+    display: grid;
+    grid-template-columns: 320px minmax(0, 21rem);
+    grid-template-rows: 1fr repeat(3, auto) 1fr;
+    justify-content: center;
+    gap: 0 clamp(0.5rem, 12vw - 4.5rem, 3rem);
+    height: 100dvh;
+    padding: 0 0.5rem;
+
+    main, .looking { display: contents }
+    .masthead, hgroup, .answers, .ladder { grid-column: 2; padding-block: 1.25dvh }
+    .masthead { align-self: end; justify-content: center; column-gap: 0.75rem; min-height: 0 }
+    .masthead h1 { width: 100%; font-size: 1rem; text-align: center }
+    .parts { gap: 0.75rem }
+    .looking h2 { font-size: 1.125rem }
+    .answers button { flex: 1; min-width: 0; padding-inline: 0 }
+    .ladder ol { justify-content: center }
+
+    /* The ticks are shortened, to fit between the circle and the edge of the lowest view. */
+    .eyepiece { grid-area: 1 / 1 / -1; align-self: center; margin: 0; padding: 16px }
+    .eyepiece::before { inset: 17px }
+    .eyepiece svg { z-index: -1 }
+    .eyepiece path { stroke-dasharray: 6 11; stroke-dashoffset: -5 }
+  }
+}

@@ -41,7 +41,9 @@ fn look_through_windows(edit browser: Browser, storm: Int) -> Round {
   var first_markup = Map<Bool, Text>()
   while not round.is_over() {
     number = round.answers.size
-    if number == 12 { browser.resize(360, 640) }
+    if number == 6 { browser.resize(360, 640) }
+    if number == 18 { browser.resize(667, 320) }
+    if number == 21 { browser.resize(844, 340) }
     if number == 24 { browser.resize(1280, 800) }
 
     _ = browser.run("holdTimers")
