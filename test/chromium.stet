@@ -95,6 +95,16 @@ pub fn Browser.click(edit self, label: Str) { _ = @run("click", [label]) }
 pub fn Browser.slide(edit self, label: Str, value: Int) { _ = @run("slide", [label, "{value}"]) }
 pub fn Browser.text(edit self, selector: Str) -> Text { @run("text", [selector]) }
 
+pub fn Browser.count(edit self, selector: Str) -> Int {
+  @run("count", [selector]).to_int() else panic("no count")
+}
+
+// `key` is what the key types, and `code` is its place on a US keyboard.
+pub fn Browser.key_down(edit self, key: Str, code: Str, is_repeat: Bool = false) {
+  event = json.fill(`{"type":"keyDown","key":?,"code":?,"autoRepeat":?}`, key, code, is_repeat)
+  _ = @call("Input.dispatchKeyEvent", event)
+}
+
 // What's on the screen where an element is, after every style and whatever lies over it.
 pub fn Browser.screenshot(edit self, selector: Str) -> Picture {
   clip = json.parse(@run("bringIntoView", [selector])).root().tree()

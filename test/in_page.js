@@ -42,6 +42,7 @@
     waitFor: async selector => void (await find(selector)),
     label: async selector => labelOf(await find(selector)),
     text: async selector => (await find(selector)).textContent,
+    count: selector => `${document.querySelectorAll(selector).length}`,
 
     // The first element that has a place on the page, but that a style has made invisible.
     async firstInvisible() {

@@ -95,6 +95,15 @@ test "a key that's held down answers one window" {
   expect progress(tab) == "Window 2 of 40"
 }
 
+test "a capital Y or N answers, and Ctrl+Y doesn't" {
+  tab = at_first_window()
+  for (key, answered) in [("shift+y", 1), ("shift+n", 2), ("ctrl+y", 2)] {
+    tab.press(key)
+    wait(400ms)
+    expect tab.count(css(".answered")) == answered and tab.count(css(".yes")) == 1
+  }
+}
+
 test "the keys answer nothing until a window is open" {
   tab = open_tab("/")
   mark_bows(tab, 80, 60)
