@@ -1,7 +1,7 @@
 // The page's frame, and which screen is in it.
 import icons { Icon }
-import widgets/shortcuts
 import ./following
+import ./keys
 import ./looking
 import ./report { Report }
 import ./stage { Stage }
@@ -18,15 +18,14 @@ live current_part = match watch.phase {
 }
 
 view Page() {
-  var listener = shortcuts.Listener()
-
   fn press(event: KeyEvent) {
     if watch.phase != :looking { return }
 
     // A key that's held down would answer window after window, unseen.
     if event.repeat and event.key is "y" | "Y" | "n" | "N" | "Enter" {
       event.prevent_default()
-    } else if @listener.press(event, looking.commands) is some(says_yes) {
+    } else if keys.answer_of(event) is some(says_yes) {
+      event.prevent_default()
       watch.answer(says_yes)
     }
   }

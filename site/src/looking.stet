@@ -7,7 +7,7 @@ import ./staircase { Strength }
 import ./watch
 
 // Each command's id is the answer that it gives.
-pub const commands: List<Command<Bool>> = [
+const commands: List<Command<Bool>> = [
   Command { id: true, label: "A bow", keys: "y" },
   Command { id: false, label: "Only cloud", keys: "n" },
 ]
