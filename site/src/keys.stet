@@ -1,5 +1,5 @@
 // Which keys answer a window.
-import widgets/shortcuts
+import unicode
 
 // Gives true for "A bow", false for "Only cloud", and none for a press that answers nothing.
 pub fn answer_of(press: KeyEvent) -> Bool? {
@@ -8,10 +8,27 @@ pub fn answer_of(press: KeyEvent) -> Bool? {
   claim if is_plain and press.key is "y" | "Y" { result == true }
   claim if is_plain and press.key is "n" | "N" { result == false }
 
-  if press.repeat { return none }
-  match try shortcuts.keys_of(press) {
-    "y" => true
-    "n" => false
-    else => none
+  if press.repeat or press.ctrl or press.alt or press.meta { return none }
+  match press.key {
+    "y" | "Y" => true
+    "n" | "N" => false
+    else => if is_non_latin_letter(press.key) { answer_at(press.code) } else { none }
   }
+}
+
+table answer_at(place: Str) -> Bool? {
+  "KeyY" => true
+  "KeyN" => false
+  else   => none
+}
+
+// A script's own marks count as letters, since Thai has vowel signs on both keys. A key that types
+// nothing has a name in Latin letters, such as "Dead".
+fn is_non_latin_letter(key: Str) -> Bool {
+  for char in key.chars {
+    is_letter = unicode.is_letter(char) or unicode.mark_category(char) is not none
+    if is_letter and unicode.script(char) is not (:latin | :inherited) { return true }
+  }
+
+  false
 }
