@@ -11,6 +11,7 @@ pub type Browser {
   site: Path,
   has_workers: Bool,
   pub readonly worker_requests: Int = 0,
+  pub readonly density: F64 = 1.0,
   unread: List<u8> = [],
   last_id: Int = 0,
   session: Text? = none,
@@ -73,9 +74,16 @@ pub fn Browser.close(edit self) {
   }
 }
 
-pub fn Browser.resize(edit self, width: Int, height: Int) {
-  metrics = json.fill(`{"width":?,"height":?,"deviceScaleFactor":1,"mobile":false}`, width, height)
+// `density` is how many of the screen's pixels there are across each of the page's.
+pub fn Browser.resize(edit self, width: Int, height: Int, density: F64 = 1.0) {
+  metrics =
+    json.fill(`{"width":?,"height":?,"deviceScaleFactor":?,"mobile":false}`, width, height, density)
   _ = @call("Emulation.setDeviceMetricsOverride", metrics)
+  @density = density
+}
+
+pub fn Browser.set_touch_screen(edit self, has_touch: Bool) {
+  _ = @call("Emulation.setTouchEmulationEnabled", json.fill(`{"enabled":?}`, has_touch))
 }
 
 // Calls a function of in_page.js, waits for it, and gives the text that it returns, if any.
@@ -111,7 +119,7 @@ pub fn Browser.screenshot(edit self, selector: Str) -> Picture {
   shot = @call("Page.captureScreenshot", json.fill(`{"clip":?,"optimizeForSpeed":true}`, clip))
   colors = @run("decodePng", [shot.at("data").text()])
   Picture {
-    width: clip.at("width").int(),
+    width: (clip.at("width").float() * @density).round().to_int() else panic("no width"),
     bytes: codec.from_base64(colors) else panic("no base64"),
   }
 }

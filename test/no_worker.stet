@@ -1,5 +1,4 @@
 // When no worker can be loaded, the page has to paint the same skies by itself.
-import /site/src/round { Round }
 import ./chromium { give_up }
 import ./watcher
 
@@ -14,14 +13,7 @@ fn main() {
 
   browser.click("Follow the bows")
   watcher.mark_bows(edit browser)
-  browser.click("Open the first window")
-  var round = Round(storm)
-  while not round.is_over() {
-    browser.wait_for(".eyepiece:not(.shut)")
-    browser.click("A bow")
-    round.answer(true)
-  }
-
+  round = watcher.say_yes_to_all(edit browser, storm)
   watcher.check_report(edit browser, storm, round.answers)
   browser.close()
 }

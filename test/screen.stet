@@ -1,7 +1,7 @@
 // Plays a watch on the built site, and compares screenshots with the computed pixels, every one of
 // them. A page test can read a canvas, but can't tell what the styles have done to it.
 import /site/src/porthole { Porthole, side }
-import /site/src/round { Round, window_count }
+import /site/src/round { Round }
 import ./chromium { Browser, give_up }
 import ./watcher { check_window }
 
@@ -21,9 +21,7 @@ fn main() {
   check_repainted(edit browser)
   watcher.mark_bows(edit browser)
 
-  example = Porthole(storm, window_count)
-  check_window(edit browser, "the example bow", "figure:first-child .pane", example.pixels(14))
-  check_window(edit browser, "the example cloud", "figure:last-child .pane", example.plain.bytes)
+  watcher.check_examples(edit browser, storm)
   check_all_visible(edit browser)
   check_repainted(edit browser)
 

@@ -3,8 +3,8 @@ import /site/src/arcs { Arc, Bow }
 import /site/src/evidence { Evidence }
 import /site/src/panorama
 import /site/src/porthole { Porthole, side }
-import /site/src/round { Answer }
-import ./chromium { Browser, give_up }
+import /site/src/round { Answer, Round, window_count }
+import ./chromium { Browser, Picture, give_up }
 
 // Both bows are marked here.
 const mark = 60
@@ -23,15 +23,34 @@ pub fn mark_bows(edit browser: Browser) {
   browser.click("It ends here")
 }
 
+pub fn say_yes_to_all(edit browser: Browser, storm: Int) -> Round {
+  browser.click("Open the first window")
+  var round = Round(storm)
+  while not round.is_over() {
+    browser.wait_for(".eyepiece:not(.shut)")
+    browser.click("A bow")
+    round.answer(true)
+  }
+
+  round
+}
+
 // Call this before a marker has been moved, while it's still down among the hills.
 pub fn check_sky(edit browser: Browser, storm: Int) {
   browser.wait_for(".sky")
   shown = panorama.with_bows(panorama.plain(storm).bytes, storm)
-  check_screen(edit browser, "the wide sky", ".stage", shown, is_open_sky)
+  sky = Picture { width: arcs.width, bytes: shown }
+  check_screen(edit browser, "the wide sky", ".stage", sky, is_open_sky)
 }
 
 // The stage's corners are rounded.
 fn is_open_sky(x: Int, y: Int) -> Bool { y < skyline and (y >= 12 or 12 <= x < arcs.width - 12) }
+
+pub fn check_examples(edit browser: Browser, storm: Int) {
+  example = Porthole(storm, window_count)
+  check_window(edit browser, "the example bow", "figure:first-child .pane", example.pixels(14))
+  check_window(edit browser, "the example cloud", "figure:last-child .pane", example.plain.bytes)
+}
 
 pub fn check_report(edit browser: Browser, storm: Int, answers: [Answer]) {
   for number, answer in answers { check_tile(edit browser, storm, number, answer) }
@@ -45,7 +64,8 @@ pub fn check_report(edit browser: Browser, storm: Int, answers: [Answer]) {
   for (boost, pixels) in [(100, panorama.boosted(plain, shown, storm)), (0, shown)] {
     browser.slide("Contrast boost", boost)
     browser.wait_for_paint(".stage .boosted")
-    check_screen(edit browser, "the sky with a boost of {boost}", ".stage", pixels, (x, y) => {
+    sky = Picture { width: arcs.width, bytes: pixels }
+    check_screen(edit browser, "the sky with a boost of {boost}", ".stage", sky, (x, y) => {
       is_open_sky(x, y) and notes.all(note => (F64(x) - note.x).hypot(F64(y) - note.y) > 80.0)
     })
   }
@@ -84,28 +104,57 @@ fn check_tile(edit browser: Browser, storm: Int, number: Int, answer: Answer) {
 
 // A window's rim is blended with what's behind it, so the outermost pixels are left out.
 pub fn check_window(edit browser: Browser, what: Str, selector: Str, pixels: [u8]) {
-  check_screen(edit browser, what, selector, pixels, (x, y) => {
+  check_screen(edit browser, what, selector, Picture { width: side, bytes: pixels }, (x, y) => {
     F64(x - side / 2).hypot(F64(y - side / 2)) < F64(side / 2 - 3)
   })
 }
 
-// The screen has to show exactly `pixels`, at their own size, wherever `counts` says so.
+// The screen has to show `computed`, at its own size, wherever `counts` says so. Each level has to
+// be between the least and the most of those that it may be blended from.
 fn check_screen(
   edit browser: Browser,
   what: Str,
   selector: Str,
-  pixels: [u8],
+  computed: Picture,
   counts: fn(Int, Int) -> Bool,
 ) {
   screen = browser.screenshot(selector)
-  if screen.bytes.size != pixels.size {
+  density = browser.density
+  if F64(screen.bytes.size) != F64(computed.bytes.size) * density * density {
     give_up("{what} is the wrong size, at {screen.width} across")
   }
 
+  sources = List.filled_by(screen.width, at => source_of(at, density))
   for i, level in screen.bytes {
-    (x, y) = (i / 3 % screen.width, i / 3 / screen.width)
-    if level != pixels[i] and counts(x, y) {
-      give_up("{what} has {level} on the screen at ({x}, {y}), where {pixels[i]} was computed")
+    (x, y) = (sources[i / 3 % screen.width], sources[i / 3 / screen.width])
+    if not counts(x.nearest, y.nearest) { continue }
+    var least = u8(255), most = u8(0)
+    for row in y.first..=y.last {
+      for column in x.first..=min(x.last, computed.width - 1) {
+        source = computed.bytes[3 * (row * computed.width + column) + i % 3]
+        least = min(least, source)
+        most = max(most, source)
+      }
     }
+
+    if not least <= level <= most {
+      place = "({x.nearest}, {y.nearest}) on a screen of density {density}"
+      give_up("{what} has {level} at {place}, where {least} to {most} was computed")
+    }
+  }
+}
+
+// The computed rows or columns that one of the screen's may be blended from.
+data Source { first: Int, nearest: Int, last: Int }
+
+// A plain screen blends nothing, and a dense one blends the two either side. If its density isn't
+// whole, the picture may also have been moved by part of a pixel.
+fn source_of(at: Int, density: F64) -> Source {
+  reach = if density == 1.0 { 0.0 } else if density == density.round() { 0.5 } else { 1.0 }
+  middle = (F64(at) + 0.5) / density
+  Source {
+    first: max(middle - reach, 0.0).to_int_clamped(),
+    nearest: middle.to_int_clamped(),
+    last: (middle + reach).to_int_clamped(),
   }
 }

@@ -21,7 +21,7 @@ view Page() {
   fn press(event: KeyEvent) {
     if watch.phase != :looking { return }
 
-    // Held down, Enter would answer window after window, and a letter may start the browser's search.
+    // A held Enter would answer window after window, and a held letter may start a search.
     if event.repeat and event.key is "y" | "Y" | "n" | "N" | "Enter" {
       event.prevent_default()
     } else if keys.answer_of(event) is some(says_yes) {
