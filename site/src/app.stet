@@ -14,7 +14,7 @@ live current_part = match watch.phase {
   :welcome => -1
   :following(_) => 0
   :briefing | :looking => 1
-  :report(_) => 2
+  :report => 2
 }
 
 view Page() {
@@ -47,7 +47,7 @@ view Page() {
         :welcome | :following(_) => <Outdoors/>
         :briefing => <looking.Briefing/>
         :looking => <looking.Question/>
-        :report(result) => <Report result={result}/>
+        :report => if watch.assessment is some(result) { <Report result={result}/> }
       }
     </main>
   </div>
@@ -72,7 +72,7 @@ view Welcome() {
     <p class="aside">
       "It takes about three minutes. Turn your screen up, and any night filter off."
     </p>
-    <button class="primary" autofocus on.click={watch.follow(:inner)}>
+    <button class="primary" autofocus on.click={watch.go_on()}>
       "Follow the bows"<Icon name={icons.arrow_right}/>
     </button>
   </section>

@@ -37,7 +37,7 @@ pub view Markers(bow: Bow) {
 pub view Controls(bow: Bow) {
   live place: Degrees = watch.marks.get(bow) else 0
 
-  <form class="panel" key={bow} on.submit={watch.confirm_mark()}>
+  <form class="panel" key={bow} on.submit={watch.go_on()}>
     <hgroup>
       <h2>"Follow the {bow.label}"</h2>
       <p>
@@ -59,7 +59,7 @@ pub view Controls(bow: Bow) {
     </label>
     <div class="row">
       if bow == :outer {
-        <button type="button" class="ghost" on.click={watch.follow(:inner)}>"Back"</button>
+        <button type="button" class="ghost" on.click={watch.go_back()}>"Back"</button>
       }
       <button class="primary" disabled={not watch.marks.has(bow)}>
         <Icon name={icons.flag}/>"It ends here"

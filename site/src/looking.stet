@@ -32,10 +32,8 @@ pub view Briefing() {
       </figure>
     </div>
     <div class="row">
-      <button class="ghost" on.click={watch.follow(:outer)}>"Back"</button>
-      <button class="primary" autofocus on.click={watch.start_looking()}>
-        "Open the first window"
-      </button>
+      <button class="ghost" on.click={watch.go_back()}>"Back"</button>
+      <button class="primary" autofocus on.click={watch.go_on()}>"Open the first window"</button>
     </div>
   </section>
 }
@@ -49,7 +47,7 @@ pub view Question() {
       <p role="status">"Window {@number + 1} of {window_count}"</p>
     </hgroup>
     <div class="eyepiece" class.shut={watch.is_shut}>
-      <Progress/>
+      <Ticks/>
       <Pane key={@number} pixels={watch.waiting_pixels} role="img" aria-label="A window of cloud"/>
     </div>
     <div class="row answers">
@@ -69,7 +67,7 @@ view Example(bow: Strength?, label: Str) {
 }
 
 // A tick for each window, round the edge. It shows what was said, and never whether that was right.
-view Progress() {
+view Ticks() {
   <svg viewBox="-172 -172 344 344" aria-hidden="true">
     for i in 0..window_count {
       answer = watch.answers.get(i)

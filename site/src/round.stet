@@ -50,6 +50,14 @@ pub fn Round.new(seed: Int) -> Round {
   Round { deck, staircase: Staircase(), answers: [] }
 }
 
+// The round that has been given these answers.
+pub fn Round.after(seed: Int, said_yes: [Bool]) -> Round {
+  last = said_yes.last() else return Round(seed)
+  var round = Round.after(seed, said_yes[..said_yes.size - 1])
+  round.answer(last)
+  round
+}
+
 // Each step down takes a change from a bow to an empty window, or back. With fewer than this, which
 // is about one shuffle in 350, even someone who is always right may meet no faint bows.
 const fewest_changes = 12

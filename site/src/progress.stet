@@ -1,0 +1,76 @@
+// All that a watcher has done in one watch. Everything that's shown or measured follows from it.
+import ./arcs { Bow, Degrees }
+import ./round { window_count }
+
+pub const storm_count = 1_000_000
+
+// The storm's number seeds everything that's computed for it.
+pub type Storm = Int where 0 <= it < storm_count
+
+pub type Phase = welcome | following(Bow) | briefing | looking | report
+
+// A bow has no mark until its marker has been moved. `said_yes` has each answer so far.
+pub type Progress {
+  pub readonly storm: Storm,
+  pub readonly phase: Phase,
+  inner_mark: Degrees?,
+  outer_mark: Degrees?,
+  pub readonly said_yes: List<Bool>,
+}
+  // The parts of a watch are taken in order, and the report comes with the last answer.
+  claim match @phase {
+    :welcome => @inner_mark is none and @said_yes.is_empty()
+    :following(bow) => (bow == :inner or @inner_mark is not none) and @said_yes.is_empty()
+    :briefing => @outer_mark is not none and @said_yes.is_empty()
+    :looking => @outer_mark is not none and @said_yes.size < window_count
+    :report => @outer_mark is not none and @said_yes.size == window_count
+  }
+  claim if @outer_mark is not none { @inner_mark is not none }
+
+pub fn Progress.new(storm: Storm) -> Progress {
+  Progress { storm, phase: :welcome, inner_mark: none, outer_mark: none, said_yes: [] }
+}
+
+pub fn Progress.is_begun(self) -> Bool { @inner_mark is not none }
+
+pub fn Progress.marks(self) -> Map<Bow, Degrees> {
+  var marks = Map<Bow, Degrees>()
+  if @inner_mark is some(place) { marks[:inner] = place }
+  if @outer_mark is some(place) { marks[:outer] = place }
+  marks
+}
+
+pub fn Progress.move_mark(edit self, place: Degrees) {
+  match @phase {
+    :following(:inner) => @inner_mark = place
+    :following(:outer) => @outer_mark = place
+    else => {}
+  }
+}
+
+// Goes to the next screen, as far as the first window. A bow has to be marked before it's left.
+pub fn Progress.go_on(edit self) {
+  @phase = match @phase {
+    :welcome => :following(:inner)
+    :following(:inner) if @inner_mark is not none => :following(:outer)
+    :following(:outer) if @outer_mark is not none => :briefing
+    :briefing => :looking
+    else => return
+  }
+}
+
+pub fn Progress.go_back(edit self) {
+  @phase = match @phase {
+    :following(:outer) => :following(:inner)
+    :briefing => :following(:outer)
+    else => return
+  }
+}
+
+// Returns true if this answer finished the watch.
+pub fn Progress.answer(edit self, says_yes: Bool) -> Bool {
+  if @phase != :looking { return false }
+  @said_yes.push(says_yes)
+  if @said_yes.size == window_count { @phase = :report }
+  @phase == :report
+}
