@@ -1,4 +1,5 @@
 // All that a watcher has done in one watch. Everything that's shown or measured follows from it.
+import json { Json }
 import ./arcs { Bow, Degrees }
 import ./round { window_count }
 
@@ -26,6 +27,8 @@ pub type Progress {
     :report => @outer_mark is not none and @said_yes.size == window_count
   }
   claim if @outer_mark is not none { @inner_mark is not none }
+
+Progress is Json { is_saved = true }
 
 pub fn Progress.new(storm: Storm) -> Progress {
   Progress { storm, phase: :welcome, inner_mark: none, outer_mark: none, said_yes: [] }
@@ -73,4 +76,15 @@ pub fn Progress.answer(edit self, says_yes: Bool) -> Bool {
   @said_yes.push(says_yes)
   if @said_yes.size == window_count { @phase = :report }
   @phase == :report
+}
+
+// Nothing is kept until the first mark.
+pub fn Progress.to_keep(self) -> Text? {
+  if @is_begun() { json.encode(self) } else { none }
+}
+
+// Reading checks the type's claims, so this is none unless a real watch could have left `text`.
+pub fn Progress.from_kept(text: Text?) -> Progress? {
+  progress = try json.try_decode<Progress>(try text)
+  if progress.is_begun() { progress } else { none }
 }

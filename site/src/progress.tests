@@ -13,3 +13,56 @@ test "a watch is taken in order, and only its fortieth answer finishes it" {
   expect progress.phase == :report and progress.said_yes == List.filled(40, false)
   expect progress.marks().values() == [80, 60]
 }
+
+// Every watch of storm 7 that steps can reach, if each mark is at 80° and each answer is a yes.
+fn reachable() -> Set<Progress> {
+  var reached = Set<Progress>(), waiting: List<Progress> = [Progress(7)]
+  while waiting.pop() is some(progress) {
+    if reached.has(progress) { continue }
+    reached.add(progress)
+    var next = List.filled(4, progress)
+    next[0].go_on()
+    next[1].go_back()
+    next[2].move_mark(80)
+    _ = next[3].answer(true)
+    waiting.append(next)
+  }
+
+  reached
+}
+
+const phases: List<Text> = [
+  `"welcome"`,
+  `{"following":"inner"}`,
+  `{"following":"outer"}`,
+  `"briefing"`,
+  `"looking"`,
+  `"report"`,
+]
+
+test "what was kept is taken up exactly if a real watch could have left it" {
+  real = reachable().keys().filter_map(progress => progress.to_keep())
+  var taken_up = 0
+  for phase in phases {
+    for marks in ["", `"inner_mark":80,`, `"outer_mark":80,`, `"inner_mark":80,"outer_mark":80,`] {
+      for count in 0..=42 {
+        answers = json.encode(List.filled(count, true))
+        text = "\{\"storm\":7,\"phase\":{phase},{marks}\"said_yes\":{answers}}"
+        is_taken_up = Progress.from_kept(text) is not none
+        expect (text, is_taken_up) == (text, real.has(text))
+        if is_taken_up { taken_up += 1 }
+      }
+    }
+  }
+
+  expect taken_up == real.size == 46
+}
+
+test "what was kept isn't taken up if it's cut short, or has a number that's out of range" {
+  text = `{"storm":7,"phase":"looking","inner_mark":80,"outer_mark":60,"said_yes":[true,false]}`
+  expect Progress.from_kept(text)?.said_yes == [true, false]
+  for size in 0..text.size { expect Progress.from_kept(text[..size]) is none }
+  for (good, bad) in [("7", "-1"), ("7", "1000000"), ("80", "149"), ("60", "-1"), ("60", "6.5")] {
+    expect Progress.from_kept(text.replace(good, bad)) is none
+  }
+}

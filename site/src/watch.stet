@@ -3,6 +3,7 @@ import router
 import ./arcs { Degrees }
 import ./background
 import ./clouds { Sky }
+import ./kept
 import ./logbook
 import ./panorama
 import ./porthole { Porthole }
@@ -13,15 +14,14 @@ import ./scoring { Assessment }
 // The wide sky's pixels, without and with its bows.
 pub data Scene { plain: Sky, shown: List<u8> }
 
-var current = Progress(Random.below(storm_count))
-pub live storm = @current.storm
-pub live phase = @current.phase
-pub live marks = @current.marks()
+pub live storm = kept.current.storm
+pub live phase = kept.current.phase
+pub live marks = kept.current.marks()
 pub var scene: Scene? = none
 
 // The round knows whether the waiting window has a bow. It's private, so that a view is told that
 // only by the window's pixels, and can't give it away.
-live windows = Round.after(@storm, @current.said_yes)
+live windows = Round.after(@storm, kept.current.said_yes)
 pub live answers = @windows.answers
 pub live strength = @windows.strength()
 pub live waiting_pixels = Porthole(@storm, @answers.size).pixels(@windows.bow())
@@ -41,7 +41,11 @@ task paint_scene {
   })
 }
 
-// Nothing is saved until the last window has been answered.
+task shut_after_reload {
+  if @phase == :looking { open_window() }
+}
+
+// Closing the tab ends the watch.
 task guard_unfinished_watch {
   run while not @marks.is_empty() and not @windows.is_over()
 
@@ -50,21 +54,22 @@ task guard_unfinished_watch {
 
 pub fn start_over() {
   // This can be any storm but the one that has just been revealed.
-  @current = Progress((@storm + 1 + Random.below(storm_count - 1)) % storm_count)
+  next = (@storm + 1 + Random.below(storm_count - 1)) % storm_count
+  kept.change(it => it = Progress(next))
   @scene = none
 }
 
-pub fn move_mark(place: Degrees) { @current.move_mark(place) }
-pub fn go_back() { @current.go_back() }
+pub fn move_mark(place: Degrees) { kept.change(it => it.move_mark(place)) }
+pub fn go_back() { kept.change(it => it.go_back()) }
 
 pub fn go_on() {
-  @current.go_on()
+  kept.change(it => it.go_on())
   if @phase == :looking { open_window() }
 }
 
 pub fn answer(says_yes: Bool) {
   if @is_shut { return }
-  is_last = @current.answer(says_yes)
+  is_last = kept.change(it => it.answer(says_yes))
   open_window()
   if is_last {
     logbook.record(@assessment else panic("a finished watch has no result"))
