@@ -28,6 +28,7 @@ main button:not(.plain) { min-height: 2.75rem; padding-inline: 1.1rem }
 .parts { display: flex; gap: 1.25rem; margin: 0; padding: 0; list-style: decimal inside }
 .parts li { margin: 0; color: var(--muted-foreground); font-size: 0.875rem }
 .parts [aria-current="step"] { color: var(--gold); font-weight: 600 }
+.give-up { display: flex; margin: 1rem auto 0; color: var(--muted-foreground) }
 
 .panel {
   display: grid;
@@ -193,13 +194,14 @@ dialog.close-up { width: 60rem; max-width: calc(100vw - 2rem) }
     padding: 0 0.5rem;
 
     main, .looking { display: contents }
-    .masthead, hgroup, .answers, .ladder { grid-column: 2; padding-block: 1.25dvh }
+    .masthead, .looking hgroup, .answers, .ladder { grid-column: 2; padding-block: 1.25dvh }
     .masthead { align-self: end; justify-content: center; column-gap: 0.75rem; min-height: 0 }
     .masthead h1 { width: 100%; font-size: 1rem; text-align: center }
     .parts { gap: 0.75rem }
     .looking h2 { font-size: 1.125rem }
     .answers button { flex: 1; min-width: 0; padding-inline: 0 }
     .ladder ol { justify-content: center }
+    .give-up { align-self: start; margin-block: 0 }
 
     /* The ticks are shortened, to fit between the circle and the edge of the lowest view. */
     .eyepiece { grid-area: 1 / 1 / -1; align-self: center; margin: 0; padding: 16px }

@@ -1,5 +1,6 @@
 // The page's frame, and which screen is in it.
 import icons { Icon }
+import widgets/dialog
 import ./following
 import ./keys
 import ./looking
@@ -50,6 +51,10 @@ view Page() {
         :report => if watch.assessment is some(result) { <Report result={result}/> }
       }
     </main>
+    if watch.is_unfinished {
+      <button class="ghost give-up" on.click={watch.give_up()}>"Give up this watch"</button>
+    }
+    <dialog.ConfirmDialog/>
   </div>
 }
 

@@ -27,7 +27,7 @@ test "each visit gets a storm of its own" {
   expect storm_of(tab) != first_storm
 }
 
-test "the browser asks before a reload throws answers away" {
+test "the browser asks before a watch with answers is left" {
   tab = at_first_window()
   for _ in 0..5 { reply(tab, true) }
   tab.reload()
@@ -45,7 +45,7 @@ table Progress | is_unsaved: Bool {
   next_storm   | false
 }
 
-test "leaving is questioned exactly while a watch has been begun and isn't in the logbook" {
+test "giving up is offered, and leaving is questioned, from the first mark until the last answer" {
   set_time_limit(300s)
   stop = each(Progress.all)
   tab = open_tab("/")
@@ -68,6 +68,7 @@ test "leaving is questioned exactly while a watch has been begun and isn't in th
     }
   }
 
+  expect tab.is_visible("Give up this watch") == stop.is_unsaved
   tab.reload()
   expect tab.browser_messages().has("Leave site?") == stop.is_unsaved
 }

@@ -69,6 +69,7 @@ pub fn expect_no_hint(tab: BrowserTab, storm: Int, answers: [Answer], strength: 
     [A bow: A bowY] [Only cloud: Only cloudN]
     If there's a bow, its strength is
     24\n14\n9\n6\n4\n3\n2\n1
+    [Give up this watch]
     """
 
   expect tab.texts(css(".ladder [aria-current=true]")) == ["{strength}"]

@@ -1,5 +1,6 @@
 // The state of one watch, from its storm to its report.
 import router
+import widgets/dialog
 import ./arcs { Degrees }
 import ./background
 import ./clouds { Sky }
@@ -17,6 +18,7 @@ pub data Scene { plain: Sky, shown: List<u8> }
 pub live storm = kept.current.storm
 pub live phase = kept.current.phase
 pub live marks = kept.current.marks()
+pub live is_unfinished = kept.current.is_begun() and @phase != :report
 pub var scene: Scene? = none
 
 // The round knows whether the waiting window has a bow. It's private, so that a view is told that
@@ -47,7 +49,7 @@ task shut_after_reload {
 
 // Closing the tab ends the watch.
 task guard_unfinished_watch {
-  run while not @marks.is_empty() and not @windows.is_over()
+  run while @is_unfinished
 
   await router.ask_before_leaving("Leave this watch unfinished?")
 }
@@ -59,6 +61,20 @@ pub fn start_over() {
   @scene = none
 }
 
+pub action give_up() {
+  skip if running
+
+  is_sure = await dialog.confirm(
+    "Give up this watch?",
+    detail: "Your marks and answers will be lost, and nothing will go in your logbook.",
+    accept: "Give up",
+    decline: "Keep watching",
+    is_destructive: true,
+  )
+
+  if is_sure { start_over() }
+}
+
 pub fn move_mark(place: Degrees) { kept.change(it => it.move_mark(place)) }
 pub fn go_back() { kept.change(it => it.go_back()) }
 
@@ -68,7 +84,7 @@ pub fn go_on() {
 }
 
 pub fn answer(says_yes: Bool) {
-  if @is_shut { return }
+  if @is_shut or give_up.running { return }
   is_last = kept.change(it => it.answer(says_yes))
   open_window()
   if is_last {

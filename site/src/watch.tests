@@ -143,3 +143,32 @@ test "if the storage fills partway, a reload doesn't ask an answered window agai
   tab.reload()
   expect tab.is_visible(opening) and storm_of(tab) != 7
 }
+
+test "giving up asks first, takes no answer meanwhile, and leaves nothing of the watch" {
+  set_time_limit(120s)
+  tab = open_with(kept_text("looking", 11))
+  tab.click("Give up this watch")
+  tab.press("n")
+  wait(400ms)
+  tab.click("Keep watching")
+  expect tab.is_visible("Window 12 of 40")
+
+  tab.set_storage_full(each(false, true))
+  tab.click("Give up this watch")
+  tab.click("Give up")
+  expect tab.is_visible(opening) and storm_of(tab) != 7
+  tab.reload()
+  expect tab.is_visible(opening) and storm_of(tab) != 7
+  expect tab.stored(:local, "logbook") == earlier
+}
+
+test "a held Enter doesn't give a watch up, and the keys answer again once the question has gone" {
+  tab = open_with(kept_text("looking", 11))
+  tab.focus("Give up this watch")
+  tab.key_down("enter")
+  tab.key_repeat("enter")
+  tab.key_up("enter")
+  tab.press("escape")
+  reply(tab, true)
+  expect tab.is_visible("Window 13 of 40")
+}
