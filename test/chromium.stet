@@ -61,9 +61,25 @@ pub fn open_site(has_workers: Bool = true) -> Browser {
   browser.resize(1280, 800)
   _ = browser.call("Page.enable")
   _ = browser.call("Page.addScriptToEvaluateOnNewDocument", json.fill(`{"source":?}`, in_page))
-  _ = browser.call("Page.navigate", json.fill(`{"url":?}`, origin))
-  browser.wait_for("main")
+  browser.visit()
   browser
+}
+
+// A visit with another query is another entry in the tab's history.
+pub fn Browser.visit(edit self, query: Str = "") {
+  @navigate("Page.navigate", json.fill(`{"url":?}`, "{origin}{query}"))
+}
+
+pub fn Browser.reload(edit self) { @navigate("Page.reload", `{}`) }
+
+pub fn Browser.back(edit self) {
+  @navigate("Runtime.evaluate", `{"expression":"history.back()"}`)
+}
+
+fn Browser.navigate(edit self, method: Str, params: Str) {
+  _ = @send(method, params, @session)
+  _ = @serve_until(message => message.at("method").opt_text() == "Page.frameNavigated")
+  @wait_for("main")
 }
 
 pub fn Browser.close(edit self) {
@@ -126,11 +142,15 @@ pub fn Browser.screenshot(edit self, selector: Str) -> Picture {
 
 fn Browser.call(edit self, method: Str, params: Str = `{}`) -> json.Tree {
   id = @send(method, params, @session)
+  reply = @serve_until(message => message.at("id").opt_int() == id)
+  reply.get("result") else give_up("{method} failed: {reply.json()}")
+}
+
+fn Browser.serve_until<E>(edit self, is_awaited: fn(json.Tree) -> Bool fails E) -> json.Tree {
   loop {
     message = @receive()
     if message.at("method").opt_text() == "Fetch.requestPaused" { @serve(message.at("params")) }
-    if message.at("id").opt_int() != id { continue }
-    return message.get("result") else give_up("{method} failed: {message.json()}")
+    if is_awaited(message) { return message }
   }
 }
 
@@ -162,7 +182,8 @@ fn Browser.receive(edit self) -> json.Tree {
 
 fn Browser.serve(edit self, paused: json.Node) {
   id = paused.at("requestId").text()
-  url = paused.at("request").at("url").text()
+  address = paused.at("request").at("url").text()
+  url = address.cut('?').0
   is_for_worker = url.contains("worker")
   if is_for_worker { @worker_requests += 1 }
   if not url.starts_with(origin) or (is_for_worker and not @has_workers) {

@@ -9,11 +9,19 @@
   }
 
   // While `held` is a list, the page's long timers wait in it. That keeps a window shut for as long
-  // as it takes to look at it, however slow the machine is.
-  let held = null
+  // as it takes to look at it, however slow the machine is. The tab's name carries it over a reload.
+  let held = window.name == "held" ? [] : null
   const startTimer = setTimeout
   window.setTimeout = (run, ms, ...rest) =>
     startTimer(() => (held && ms >= 100 ? held.push(() => run(...rest)) : run(...rest)), ms)
+
+  // Whether this page has ever had a window open, however briefly.
+  let hasOpened = false
+  new MutationObserver(() => (hasOpened ||= !!document.querySelector(".eyepiece:not(.shut)")))
+    .observe(document, { subtree: true, childList: true, attributeFilter: ["class"] })
+
+  let wasCached = false
+  addEventListener("pageshow", event => (wasCached = event.persisted))
 
   const nextFrame = () => new Promise(requestAnimationFrame)
   const fadesEnded = () => Promise.allSettled(document.getAnimations().map(animation => animation.finished))
@@ -32,12 +40,19 @@
     find(label, () => [...document.querySelectorAll("button, input")].find(it => labelOf(it) == label && !it.disabled))
 
   window.probe = {
-    holdTimers: () => void (held = []),
+    holdTimers() {
+      held = []
+      window.name = "held"
+    },
 
     releaseTimers() {
       for (const run of held) startTimer(run)
       held = null
+      window.name = ""
     },
+
+    hasOpened: () => `${hasOpened}`,
+    wasCached: () => `${wasCached}`,
 
     waitFor: async selector => void (await find(selector)),
     label: async selector => labelOf(await find(selector)),

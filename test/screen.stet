@@ -7,6 +7,9 @@ import ./watcher { check_window }
 
 const pane = ".eyepiece .pane"
 
+// From here on, each window is looked at just after a reload.
+const first_reloaded = 32
+
 // This is #747c8a all over.
 const shut_window: List<u8> = List.filled_by(3 * side * side, i => [u8(0x74), 0x7c, 0x8a][i % 3])
 
@@ -46,6 +49,13 @@ fn look_through_windows(edit browser: Browser, storm: Int) -> Round {
 
     _ = browser.run("holdTimers")
     browser.click(button)
+    if number >= first_reloaded {
+      // A reload moves the focus, so these windows are compared with the first of them.
+      if number == first_reloaded { first_markup.clear() }
+      browser.reload()
+      if browser.run("hasOpened") == "true" { give_up("window {number + 1} came back open") }
+    }
+
     check_window(edit browser, "shut window {number + 1}", pane, shut_window)
     check_no_hint(edit browser, edit first_markup, round, is_open: false)
 
@@ -68,6 +78,10 @@ fn look_through_windows(edit browser: Browser, storm: Int) -> Round {
   }
 
   if not round.answers.any(answer => answer.bow() == 1) { panic("the faintest bow wasn't tried") }
+  if Set.of(round.answers[first_reloaded..].map(answer => answer.outcome.has_bow)).size < 2 {
+    panic("only one kind of window was reloaded")
+  }
+
   browser.click(button)
   round
 }

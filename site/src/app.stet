@@ -43,7 +43,7 @@ view Page() {
       </ol>
       <span class="storm-number">"Storm {watch.storm}"</span>
     </header>
-    <main>
+    <main key={watch.storm}>
       match watch.phase {
         :welcome | :following(_) => <Outdoors/>
         :briefing => <looking.Briefing/>

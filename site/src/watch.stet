@@ -43,8 +43,16 @@ task paint_scene {
   })
 }
 
-task shut_after_reload {
-  if @phase == :looking { open_window() }
+// A page comes back by a reload, or else by Back, which can wake it after the watch has gone on.
+task come_back {
+  loop {
+    if @phase == :looking { open_window() }
+    await Window.wait_for(["pageshow"])
+    storm_left = @storm
+    give_up.stop()
+    kept.catch_up()
+    if @storm != storm_left { @scene = none }
+  }
 }
 
 // Closing the tab ends the watch.

@@ -1,0 +1,42 @@
+// A tab can have the page in its history twice. Back then wakes the earlier one just as it was
+// left, though the watch has gone on since.
+import /site/src/porthole { Porthole }
+import /site/src/round { Round }
+import ./chromium { Browser, give_up }
+import ./watcher
+
+fn main() {
+  var browser = chromium.open_site()
+  open_first_window(edit browser)
+
+  // Another storm's first window takes the place of this one's.
+  browser.visit(query: "?again")
+  browser.click("Give up this watch")
+  browser.click("Give up")
+  open_first_window(edit browser)
+  storm = watcher.storm_of(edit browser)
+  check_back_shows(edit browser, storm, [])
+
+  browser.visit(query: "?again")
+  browser.wait_for(".eyepiece:not(.shut)")
+  browser.click("A bow")
+  check_back_shows(edit browser, storm, [true])
+  browser.close()
+}
+
+fn open_first_window(edit browser: Browser) {
+  browser.click("Follow the bows")
+  watcher.mark_bows(edit browser)
+  browser.click("Open the first window")
+  browser.wait_for(".eyepiece:not(.shut)")
+}
+
+fn check_back_shows(edit browser: Browser, storm: Int, said_yes: [Bool]) {
+  browser.back()
+  browser.wait_for(".eyepiece:not(.shut)")
+  if browser.run("wasCached") != "true" { panic("the browser loaded the page afresh") }
+  if watcher.storm_of(edit browser) != storm { give_up("Back brought a watch that was given up") }
+  if browser.count(".answered") != said_yes.size { give_up("Back asks an answered window again") }
+  pixels = Porthole(storm, said_yes.size).pixels(Round.after(storm, said_yes).bow())
+  watcher.check_window(edit browser, "the window after Back", ".eyepiece .pane", pixels)
+}
