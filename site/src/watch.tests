@@ -172,3 +172,27 @@ test "a held Enter doesn't give a watch up, and the keys answer again once the q
   reply(tab, true)
   expect tab.is_visible("Window 13 of 40")
 }
+
+// A browser duplicates a tab by copying what it has kept.
+fn duplicate(tab: BrowserTab) -> BrowserTab {
+  twin = open_blank_tab()
+  twin.store(:tab, "watch", tab.stored(:tab, "watch"))
+  twin.visit("/")
+  wait(400ms)
+  twin
+}
+
+test "a duplicated tab goes on with its own copy, and a duplicated report isn't entered again" {
+  set_time_limit(200s)
+  tab = open_with(kept_text("looking", 38))
+  twin = duplicate(tab)
+  tab.press("y")
+  twin.press("n")
+  tab.reload()
+  twin.reload()
+  wait(400ms)
+  expect tab.count(css(".yes")) == 1 and twin.count(css(".yes")) == 0
+  tab.press("n")
+  twin.press("n")
+  expect logged(duplicate(twin)) == ["No. 9", "No. 8", "No. 7"]
+}
