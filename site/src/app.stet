@@ -2,12 +2,18 @@
 import icons { Icon }
 import widgets/dialog
 import ./following
+import ./kept
 import ./keys
+import ./logbook
 import ./looking
 import ./report { Report }
 import ./stage { Stage }
 import ./watch
 import ./weather { Weather }
+
+// Only an answer writes in the logbook. A reload and giving up never do.
+claim never uses logbook.record except [watch.answer]
+claim never uses Storage.set except [kept.change, logbook.record]
 
 const parts: List<Text> = ["Follow", "Look", "Reveal"]
 

@@ -44,6 +44,8 @@ pub fn Progress.marks(self) -> Map<Bow, Degrees> {
 }
 
 pub fn Progress.move_mark(edit self, place: Degrees) {
+  claim self == Progress { ..old self, inner_mark: @inner_mark, outer_mark: @outer_mark }
+
   match @phase {
     :following(:inner) => @inner_mark = place
     :following(:outer) => @outer_mark = place
@@ -53,6 +55,8 @@ pub fn Progress.move_mark(edit self, place: Degrees) {
 
 // Goes to the next screen, as far as the first window. A bow has to be marked before it's left.
 pub fn Progress.go_on(edit self) {
+  claim self == Progress { ..old self, phase: @phase }
+
   @phase = match @phase {
     :welcome => :following(:inner)
     :following(:inner) if @inner_mark is not none => :following(:outer)
@@ -63,6 +67,8 @@ pub fn Progress.go_on(edit self) {
 }
 
 pub fn Progress.go_back(edit self) {
+  claim self == Progress { ..old self, phase: @phase }
+
   @phase = match @phase {
     :following(:outer) => :following(:inner)
     :briefing => :following(:outer)
@@ -72,6 +78,15 @@ pub fn Progress.go_back(edit self) {
 
 // Returns true if this answer finished the watch.
 pub fn Progress.answer(edit self, says_yes: Bool) -> Bool {
+  claim if old @phase == :looking {
+    @said_yes == old @said_yes + [says_yes]
+  } else {
+    self == old self
+  }
+
+  claim self == Progress { ..old self, phase: @phase, said_yes: @said_yes }
+  claim result == (old @said_yes.size == 39 and @said_yes.size == 40)
+
   if @phase != :looking { return false }
   @said_yes.push(says_yes)
   if @said_yes.size == window_count { @phase = :report }
@@ -80,6 +95,8 @@ pub fn Progress.answer(edit self, says_yes: Bool) -> Bool {
 
 // Nothing is kept until the first mark.
 pub fn Progress.to_keep(self) -> Text? {
+  claim (result is none) == (@inner_mark is none and @outer_mark is none)
+
   if @is_begun() { json.encode(self) } else { none }
 }
 
@@ -87,4 +104,9 @@ pub fn Progress.to_keep(self) -> Text? {
 pub fn Progress.from_kept(text: Text?) -> Progress? {
   progress = try json.try_decode<Progress>(try text)
   if progress.is_begun() { progress } else { none }
+}
+
+// A reload changes nothing.
+pub proof fn comes_back_the_same(progress: Progress) {
+  claim if progress.to_keep() is some(text) { Progress.from_kept(text) == progress }
 }

@@ -52,6 +52,12 @@ pub fn Round.new(seed: Int) -> Round {
 
 // The round that has been given these answers.
 pub fn Round.after(seed: Int, said_yes: [Bool]) -> Round {
+  require said_yes.size <= window_count
+
+  // No window is skipped or answered twice.
+  claim result.deck == Round(seed).deck and result.answers.size == said_yes.size
+  claim every i, answer in result.answers { answer.outcome.said_yes == said_yes[i] }
+
   last = said_yes.last() else return Round(seed)
   var round = Round.after(seed, said_yes[..said_yes.size - 1])
   round.answer(last)
