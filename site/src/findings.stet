@@ -22,7 +22,7 @@ pub fn against_windows(arc: Arc, mark: Degrees, limit: Limit) -> Text {
   comparison = if mark > reach + leeway or mark > arc.end {
     "so some of that was probably wishing"
   } else if mark < reach - leeway {
-    "so you gave up early"
+    "so you may have stopped early, or the sky was small on your screen"
   } else {
     "which agrees with your mark"
   }
@@ -45,6 +45,7 @@ test "a mark is set against the limit that the windows found" {
   expect against_windows(arc, 42, 159)
     == "Going by the windows, you can see it to about 50°, which agrees with your mark."
   expect against_windows(arc, 58, 159).ends_with("agrees with your mark.")
-  expect against_windows(arc, 41, 159).ends_with("you gave up early.")
+  expect against_windows(arc, 41, 159)
+    .ends_with("so you may have stopped early, or the sky was small on your screen.")
   expect against_windows(arc, 59, 159).ends_with("probably wishing.")
 }
