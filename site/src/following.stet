@@ -37,6 +37,11 @@ pub view Markers(bow: Bow) {
 pub view Controls(bow: Bow) {
   live place: Degrees = watch.marks.get(bow) else 0
 
+  fn mark_unseen() {
+    watch.move_mark(0)
+    watch.go_on()
+  }
+
   <form class="panel" key={bow} on.submit={watch.go_on()}>
     <hgroup>
       <h2>"Follow the {bow.label}"</h2>
@@ -61,6 +66,7 @@ pub view Controls(bow: Bow) {
       if bow == :outer {
         <button type="button" class="ghost" on.click={watch.go_back()}>"Back"</button>
       }
+      <button type="button" class="unseen" on.click={mark_unseen()}>"I can't see it"</button>
       <button class="primary" disabled={not watch.marks.has(bow)}>
         <Icon name={icons.flag}/>"It ends here"
       </button>

@@ -1,5 +1,5 @@
 import test_tabs { BrowserTab, css, open_tab }
-import ./helpers { mark_bows }
+import ./helpers { mark_bows, open_first_window, play_well }
 
 with test_tabs
 
@@ -42,6 +42,40 @@ test "each bow has to be marked, so a double click can't skip the second" {
   tab.double_click("It ends here")
   expect tab.is_visible("Follow the outer bow") and tab.is_disabled("It ends here")
   expect place(tab) == "0°"
+}
+
+test "a bow that can't be seen is marked at 0°, whatever its mark was" {
+  set_time_limit(120s)
+  tab = start_following()
+  tab.click("I can't see it")
+  expect tab.is_visible("Follow the outer bow") and tab.is_disabled("It ends here")
+  tab.type("Place on the outer bow", "74")
+  tab.click("I can't see it")
+  expect tab.is_visible("Now for the windows")
+
+  open_first_window(tab)
+  _ = play_well(tab)
+  expect tab.texts(css(".figures dd"))[0] == "4.0 parts in 255"
+  findings = tab.texts(css(".findings p"))
+  expect findings.size == 2
+  for finding in findings {
+    expect finding.starts_with("You followed it to 0°, ")
+    expect finding.ends_with("you may have stopped early, or the sky was small on your screen.")
+  }
+}
+
+test "a double click or a held Enter on \"I can't see it\" marks only one bow" {
+  tab = start_following()
+  if each(true, false) {
+    tab.double_click("I can't see it")
+  } else {
+    tab.focus("I can't see it")
+    tab.key_down("enter")
+    tab.key_repeat("enter")
+    tab.key_up("enter")
+  }
+
+  expect tab.is_visible("Follow the outer bow") and tab.is_disabled("It ends here")
 }
 
 test "going back keeps both marks" {
