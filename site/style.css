@@ -39,6 +39,9 @@ main button:not(.plain) { min-height: 2.75rem; padding-inline: 1.1rem }
   padding-top: 1.25rem;
 }
 
+.panel .row { display: grid; grid-template-columns: auto 1fr; gap: 0.5rem }
+.panel .row > :is(.primary, .unseen:first-child) { grid-column: 1 / -1 }
+
 .dial output { color: var(--gold); font-variant-numeric: tabular-nums }
 .dial input { width: 100%; accent-color: var(--gold) }
 
@@ -172,7 +175,6 @@ dialog.close-up { width: 60rem; max-width: calc(100vw - 2rem) }
   .panel { grid-template-columns: minmax(0, 1fr) }
   .looking { gap: 1rem; padding-top: 0 }
   h2 { font-size: 1.4rem }
-  .panel .primary { flex: 1 }
   .gallery { grid-template-columns: repeat(4, minmax(0, 1fr)); gap: 1rem 0.6rem }
   .marker { stroke: #fff; stroke-width: 8 }
   .toolbar { margin-inline: -1rem; padding-inline: 1rem }
@@ -208,5 +210,50 @@ dialog.close-up { width: 60rem; max-width: calc(100vw - 2rem) }
     .eyepiece::before { inset: 17px }
     .eyepiece svg { z-index: -1 }
     .eyepiece path { stroke-dasharray: 6 11; stroke-dashoffset: -5 }
+  }
+}
+
+/* A small tablet has the slider beside its buttons, and shrinks the wide sky to keep them in sight. */
+
+@media (640px <= width <= 52rem) and (height >= 38.75rem) {
+  .page:has(.markers) {
+    --sky-width: min(100% + 2rem, (100dvh - 17rem) * 1200 / 580);
+
+    .stage { width: var(--sky-width); margin-inline: calc(50% - var(--sky-width) / 2) }
+    .panel { grid-template-columns: minmax(0, 1fr) auto }
+    .panel hgroup { grid-column: 1 / -1 }
+    .panel .row { display: flex }
+  }
+}
+
+/* In a view that's too low for the panel to go under the wide sky, the sky takes the room that the
+   controls leave. The page is no higher than the view, so none of them can be scrolled away. */
+
+@media (min-width: 640px) and (height < 38.75rem) {
+  .page:has(.markers) {
+    --sky-width: min(100vw - 13rem, (100dvh - 6.5rem) * 1200 / 580, 1200px);
+
+    display: grid;
+    grid-template-columns: var(--sky-width) minmax(0, 21rem);
+    grid-template-rows: 2.5rem minmax(0, 1fr) 2.25rem 4rem;
+    justify-content: center;
+    column-gap: 0.75rem;
+    max-width: none;
+    height: 100dvh;
+    padding: 0 0.5rem;
+
+    main, .panel { display: contents }
+    .masthead { grid-column: 1 / -1; min-height: 0; padding: 0 }
+    .masthead h1 { font-size: 1rem }
+    .stage { grid-area: 2 / 1 / 4; align-self: center; width: 100%; max-width: none; margin: 0; border-radius: 12px }
+    .marker { stroke: #fff; stroke-width: 8 }
+    .panel hgroup { grid-area: 2 / 2; align-self: center }
+    .panel hgroup p { font-size: 0.8125rem; line-height: 1.3 }
+    .panel h2 { font-size: 1.125rem }
+    .give-up { grid-area: 3 / 2; margin: 0 auto }
+    .dial, .panel .row { grid-area: 4 / 1 / auto / -1; align-self: center }
+    .dial { width: calc(100% - 22rem); gap: 0 }
+    .panel .row { display: flex; justify-self: end }
+    .panel .row button { padding-inline: 0.75rem }
   }
 }

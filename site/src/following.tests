@@ -107,3 +107,49 @@ test "the briefing leads back to the outer bow's mark, and the header follows al
   expect tab.is_visible("Follow the outer bow") and place(tab) == "60°"
   expect tab.texts(css(".parts [aria-current=step]")) == ["Follow"]
 }
+
+// Expects the whole sky, the slider and the buttons to be inside a view of this size, and apart.
+fn expect_in_sight(tab: BrowserTab, wide: Int, high: Int) {
+  boxes = tab.bounding_boxes(css(".stage, .dial input, .panel button"))
+  expect boxes.size >= 4 and boxes[0].width >= 440.0
+  expect (boxes[0].width / boxes[0].height).is_near(1200.0 / 580.0, 0.01)
+  for i, box in boxes {
+    is_in_sight = 0.0 <= box.x <= F64(wide) - box.width and 0.0 <= box.y <= F64(high) - box.height
+    is_covered = boxes[..i].any(other => other.overlaps(box))
+    expect (wide, high, i, is_in_sight, is_covered) == (wide, high, i, true, false)
+  }
+}
+
+test "a phone held sideways shows the whole sky, the slider and the buttons, for both bows" {
+  set_time_limit(120s)
+  (wide, high) = each((844, 340), (667, 320))
+  tab = open_tab("/")
+  tab.resize(wide, high)
+  tab.click("Follow the bows")
+  for bow in Bow.all {
+    expect_in_sight(tab, wide, high)
+    tab.type("Place on the {bow.label}", "74")
+    expect_in_sight(tab, wide, high)
+    tab.click("I can't see it")
+  }
+
+  expect tab.is_visible("Now for the windows")
+}
+
+// The widths are the least, those either side of where the styles change, and a wide one. The outer
+// bow has more words and buttons than the inner one.
+test "every view from 667 by 320 up shows the sky and its controls, however it's scrolled" {
+  set_time_limit(300s)
+  wide = each(667, 832, 833, 1920)
+  tab = start_following()
+  tab.click("I can't see it")
+  for high in 320..=860 by 20 {
+    for tried in [high, high + 19] {
+      tab.resize(wide, tried)
+      for distance in [1000.0, -1000.0] {
+        tab.scroll_by(css(".stage"), 0.0, distance)
+        expect_in_sight(tab, wide, tried)
+      }
+    }
+  }
+}
