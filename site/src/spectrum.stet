@@ -40,6 +40,31 @@ pub fn tint_at(offset: Int, channel: Channel) -> Tint {
   if -reach <= offset < reach { tints[3 * (offset + reach) + channel] } else { 0 }
 }
 
+// The colors of a color watch, each of which is one of a pixel's three bytes.
+pub table Hue | title: Str | channel: Channel {
+  red         | "Red"      | 0
+  green       | "Green"    | 1
+  blue        | "Blue"     | 2
+}
+
+// A bow of one color fades to nothing this far either side of its middle.
+const hue_reach = 48
+
+// Every color's bow has the same shape, so that their limits can be compared.
+fn Hue.tint_at(self, offset: Int, channel: Channel) -> Tint {
+  claim result >= 0
+  claim if channel != @channel { result == 0 } else if offset == 0 { result == 100 }
+
+  if channel != @channel or not -hue_reach < offset < hue_reach { return 0 }
+  height = 100 - 100 * offset * offset / (hue_reach * hue_reach)
+  height * height / 100
+}
+
+// A bow with no `hue` has the whole spectrum.
+pub fn tint_of(hue: Hue?, offset: Int, channel: Channel) -> Tint {
+  if hue is some(only) { only.tint_at(offset, channel) } else { tint_at(offset, channel) }
+}
+
 // A pixel holds only whole numbers, so a change of 0.3 is made by changing three pixels in ten.
 // Plain rounding would give a faint bow sharp edges, which are easier to see than its color.
 pub fn dither(hundredths: Int, pixel: Size) -> Int {
