@@ -1,0 +1,51 @@
+// Which round each window of a watch belongs to. A usual watch is one round, which has no hue. A
+// color watch has a round for each color, and they take turns.
+import ./round { Round }
+import ./spectrum { Hue }
+
+pub table Kind | window_count: Size {
+  usual        | round.window_count
+  colors       | 3 * round.window_count
+}
+
+// The color of a watch's window. Windows are numbered from 0.
+pub fn Kind.hue_at(self, number: Size) -> Hue? {
+  claim (result is none) == (self == :usual)
+  claim if result is some(hue) { hue.channel == number % 3 }
+
+  if self == :colors { Hue.all[number % 3] } else { none }
+}
+
+// The number in the whole watch of a round's window.
+pub fn number_of(hue: Hue?, turn: Size) -> Int {
+  if hue is some(only) { 3 * turn + only.channel } else { turn }
+}
+
+// One of a watch's rounds, given every answer so far.
+pub fn round_of(storm: Int, hue: Hue?, said_yes: [Bool]) -> Round {
+  require said_yes.size <= if hue is none { 40 } else { 120 }
+
+  // The round has the answers to its own windows, all of them and in order.
+  claim number_of(hue, result.answers.size) >= said_yes.size
+  claim every turn, answer in result.answers {
+    said_yes.get(number_of(hue, turn)) == answer.outcome.said_yes
+  }
+
+  only = hue else return Round.after(storm, said_yes)
+  Round.after(3 * storm + only.channel, answers_to(only, said_yes))
+}
+
+fn answers_to(hue: Hue, said_yes: [Bool]) -> List<Bool> {
+  List.filled_by((said_yes.size + 2 - hue.channel) / 3, turn => said_yes[number_of(hue, turn)])
+}
+
+// Whatever is said to the other colors, a color's round is the same. Its strengths, its limit and
+// its score all come from that alone.
+pub proof fn colors_are_apart(storm: Int, hue: Hue, said_yes: [Bool], other: [Bool]) {
+  require said_yes.size == other.size <= 120
+  require every number in 0..said_yes.size {
+    Kind.colors.hue_at(number) != hue or said_yes[number] == other[number]
+  }
+
+  claim round_of(storm, hue, said_yes) == round_of(storm, hue, other)
+}
