@@ -1,6 +1,8 @@
 // Steps that the page tests share.
 import test_tabs { BrowserTab, css, open_tab, wait }
 import ./round { Answer, Round }
+import ./spectrum { Hue }
+import ./turns
 
 pub fn storm_of(tab: BrowserTab) -> Int {
   digits = tab.texts(css(".storm-number")).join("").strip_prefix("Storm ") else panic("no storm")
@@ -99,4 +101,17 @@ pub fn play_well(tab: BrowserTab) -> Round {
     if strength == 0 { empties += 1 }
     strength >= 4 or (strength == 0 and empties == 1)
   })
+}
+
+// A color watch's answers from someone who says yes to exactly the red, green and blue bows that are
+// at least as strong as `faintest` says. With a 0 there, they say yes to the empty windows too.
+pub fn color_answers(storm: Int, faintest: [Int; 3]) -> List<Bool> {
+  var rounds = Hue.all.map(hue => turns.round_of(storm, hue, [])), said_yes = List<Bool>()
+  for number in 0..120 {
+    says_yes = (rounds[number % 3].bow() else 0) >= faintest[number % 3]
+    rounds[number % 3].answer(says_yes)
+    said_yes.push(says_yes)
+  }
+
+  said_yes
 }

@@ -1,0 +1,122 @@
+// Sets a color watch's three results side by side, to find which color is lost first.
+import ./scoring { Assessment, Limit }
+import ./spectrum { Hue }
+import ./staircase { brightest }
+import ./turns
+
+pub data Comparison { red: Assessment, green: Assessment, blue: Assessment }
+
+pub type Headline = cannot_compare | lost_first(Hue) | none_clearly_first
+
+pub fn Headline.title(self) -> Text {
+  match self {
+    :cannot_compare => "The colors can't be compared"
+    :lost_first(hue) => "You lose {hue.name} first"
+    :none_clearly_first => "No color goes clearly first"
+  }
+}
+
+pub fn compare(storm: Int, said_yes: [Bool]) -> Comparison {
+  require said_yes.size == 120
+
+  // Each color is assessed on its own round, as a usual watch is.
+  claim every hue: Hue {
+    result.of(hue) == scoring.assess(turns.round_of(storm, hue, said_yes))
+  }
+
+  // Saying yes to all of one color's windows scores 0 for it, and no color is named.
+  claim every hue: Hue {
+    if (every number in 0..120 { number % 3 != hue.channel or said_yes[number] }) {
+      result.of(hue).score == 0 and result.headline() == :cannot_compare
+    }
+  }
+
+  // Nobody is told that they lose a color first if they guessed at any, or if they saw it as faint
+  // as another. Both of the others were really measured.
+  claim if result.headline() is :lost_first(named) {
+    every hue: Hue {
+      3 * result.of(hue).tally.imagined < 20
+        and (hue == named
+          or (result.of(hue).limit is some(limit) and limit < (result.of(named).limit else 240)))
+    }
+  }
+
+  Comparison {
+    red: scoring.assess(turns.round_of(storm, :red, said_yes)),
+    green: scoring.assess(turns.round_of(storm, :green, said_yes)),
+    blue: scoring.assess(turns.round_of(storm, :blue, said_yes)),
+  }
+}
+
+pub fn Comparison.of(self, hue: Hue) -> Assessment {
+  match hue {
+    :red => @red
+    :green => @green
+    :blue => @blue
+  }
+}
+
+pub fn Comparison.headline(self) -> Headline {
+  spec verdicts = [@red.verdict, @green.verdict, @blue.verdict]
+  spec is_comparable = not verdicts.has(:eager)
+    and not verdicts.has(:unclear)
+    and verdicts.count(verdict => verdict == :cautious) <= 1
+  spec red = @red.limit else 240
+  spec green = @green.limit else 240
+  spec blue = @blue.limit else 240
+  claim (result == :cannot_compare) == not is_comparable
+  claim (result == :lost_first(:red)) == (is_comparable and 10 * red >= 15 * max(green, blue))
+  claim (result == :lost_first(:green)) == (is_comparable and 10 * green >= 15 * max(red, blue))
+  claim (result == :lost_first(:blue)) == (is_comparable and 10 * blue >= 15 * max(red, green))
+
+  if Hue.all.any(hue => @is_obstacle(hue)) { return :cannot_compare }
+  for hue in Hue.all {
+    if Hue.all.all(other => other == hue or 2 * @counted(hue) >= 3 * @counted(other)) {
+      return :lost_first(hue)
+    }
+  }
+
+  :none_clearly_first
+}
+
+// Whether this color is a reason that the three can't be compared.
+fn Comparison.is_obstacle(self, hue: Hue) -> Bool {
+  match @of(hue).verdict {
+    :sharp | :steady => false
+    :eager | :unclear => true
+    :cautious => Hue.all.any(other => other != hue and @of(other).verdict == :cautious)
+  }
+}
+
+// A color that's too cautious to tell has no limit, and counts as the brightest bow.
+fn Comparison.counted(self, hue: Hue) -> Limit { @of(hue).limit else (10 * brightest) }
+
+pub fn Comparison.explanation(self) -> Text {
+  match @headline() {
+    :cannot_compare => Hue.all.filter(hue => @is_obstacle(hue)).map(hue => @reason(hue)).join(" ")
+    :lost_first(hue) if @of(hue).limit is none => "You found too few {hue.name} bows to measure, but reliably saw both other colors at a strength of 16 or less."
+    :lost_first(hue) => "To see it reliably, you needed {hue.name} at least 1.5 times as strong as either other color."
+    :none_clearly_first => {
+      var text = "No limit is at least 1.5 times both of the others."
+      for hue in Hue.all {
+        if @of(hue).limit is none {
+          text += " {hue.title} wasn't measured, and counts as the strongest bow."
+        }
+      }
+
+      text
+    }
+  }
+}
+
+fn Comparison.reason(self, hue: Hue) -> Text {
+  verdict = @of(hue).verdict
+  why = match verdict {
+    :eager => "you said yes to a third or more of its empty windows"
+    :unclear => "you couldn't reliably tell its bows from cloud"
+    :cautious => "you found too few of its bows to measure"
+    :sharp | :steady => panic("a color that was measured is no obstacle")
+  }
+
+  "{hue.title} was “{verdict.title}”, since {why}."
+}
