@@ -94,3 +94,31 @@ test "saying no to every blue window loses blue first, and saying no to all comp
   expect figures(result.blue) == (none, 0, :cautious) and result.headline() == :lost_first(:blue)
   expect compare(7, List.filled(120, false)).headline() == :cannot_compare
 }
+
+// How often each color is named for 1,000 simulated watchers, the weak color first. They see three
+// bows in four at `sight`, but need `ratio` times that in the weak color, which each takes a turn
+// at.
+fn times_named(sight: F64, ratio: F64) -> [Int; 3] {
+  var counts = [0; 3]
+  for storm in 0..1_000 {
+    weak = storm % 3
+    [red, green, blue] = [0, 1, 2].map(channel => {
+      scoring.watch(3 * storm + channel, if channel == weak { ratio * sight } else { sight }, 0.05)
+    }) else panic("there are three colors")
+
+    result = Comparison { red, green, blue }
+    if result.headline() is :lost_first(hue) { counts[(hue.channel + 3 - weak) % 3] += 1 }
+  }
+
+  counts
+}
+
+// README.md gives these figures.
+test "a color is seldom named if the limits are equal, and usually if one is twice the others" {
+  set_time_limit(120s)
+  (sight, if_equal, if_twice, wrongly) =
+    each((2.0, 183, 706, 4), (4.0, 69, 806, 0), (8.0, 35, 827, 0))
+  expect times_named(sight, 1.0).sum() == if_equal
+  named = times_named(sight, 2.0)
+  expect named[0] == if_twice and named[1] + named[2] == wrongly
+}

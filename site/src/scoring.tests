@@ -3,7 +3,7 @@ import random
 // Plays a round as someone who sees three bows in four at `sight`, and who says yes at the rate
 // `eagerness` when they see nothing and the ladder is below `guesses_below`. Their curve is
 // logistic, unlike the one that's fitted.
-fn watch(seed: Int, sight: F64, eagerness: F64, guesses_below: F64 = 25.0) -> Assessment {
+pub fn watch(seed: Int, sight: F64, eagerness: F64, guesses_below: F64 = 25.0) -> Assessment {
   var round = Round(seed), rng = random.stream(seed, 1)
   while not round.is_over() {
     odds = 3.0 * (F64(round.bow() else 0) / sight).powi(4)
