@@ -14,17 +14,34 @@ test "a watch is taken in order, and only its fortieth answer finishes it" {
   expect progress.marks().values() == [80, 60]
 }
 
+test "a color watch goes straight to its briefing, and only its 120th answer finishes it" {
+  var progress = Progress(7)
+  progress.choose_colors()
+  progress.move_mark(80)
+  expect progress.phase == :briefing and progress.to_keep() is none and not progress.answer(true)
+  progress.go_back()
+  expect progress == Progress(7)
+
+  progress.choose_colors()
+  progress.go_on()
+  progress.go_back()
+  expect progress.phase == :looking and progress.to_keep() is not none
+  for number in 1..=125 { expect progress.answer(false) == (number == 120) }
+  expect progress.phase == :report and progress.said_yes == List.filled(120, false)
+}
+
 // Every watch of storm 7 that steps can reach, if each mark is at 80° and each answer is a yes.
 fn reachable() -> Set<Progress> {
   var reached = Set<Progress>(), waiting: List<Progress> = [Progress(7)]
   while waiting.pop() is some(progress) {
     if reached.has(progress) { continue }
     reached.add(progress)
-    var next = List.filled(4, progress)
+    var next = List.filled(5, progress)
     next[0].go_on()
     next[1].go_back()
     next[2].move_mark(80)
     _ = next[3].answer(true)
+    next[4].choose_colors()
     waiting.append(next)
   }
 
@@ -42,20 +59,24 @@ const phases: List<Text> = [
 
 test "what was kept is taken up exactly if a real watch could have left it" {
   real = reachable().keys().filter_map(progress => progress.to_keep())
+  (kind, count_of_real) = each(("usual", 46), ("colors", 121))
   var taken_up = 0
   for phase in phases {
     for marks in ["", `"inner_mark":80,`, `"outer_mark":80,`, `"inner_mark":80,"outer_mark":80,`] {
-      for count in 0..=42 {
+      for count in 0..=122 {
         answers = json.encode(List.filled(count, true))
-        text = "\{\"storm\":7,\"phase\":{phase},{marks}\"said_yes\":{answers}}"
+        text = "\{\"storm\":7,\"phase\":{phase},{marks}\"said_yes\":{answers},\"kind\":\"{kind}\"}"
         is_taken_up = Progress.from_kept(text) is not none
         expect (text, is_taken_up) == (text, real.has(text))
         if is_taken_up { taken_up += 1 }
+
+        // Older pages left the kind out.
+        expect Progress.from_kept(text.replace(`,"kind":"usual"`, "")) == Progress.from_kept(text)
       }
     }
   }
 
-  expect taken_up == real.size == 46
+  expect taken_up == count_of_real and real.size == 46 + 121
 }
 
 test "what was kept isn't taken up if it's cut short, or has a number that's out of range" {
