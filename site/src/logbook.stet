@@ -4,12 +4,30 @@ import fields
 import json { Json }
 import storage
 import extra/data_table
+import ./comparison { Comparison, Headline }
 import ./scoring { Assessment, Limit, Score, Verdict }
 
 const most_entries = 12
 
-// `number` counts this browser's watches, from 1.
-data Entry { number: Int, verdict: Verdict, limit: Limit?, score: Score, imagined: Int }
+// What a finished watch of either kind has found.
+pub type Result = usual(Assessment) | colors(Comparison)
+
+data Colors { headline: Headline, red: Limit?, green: Limit?, blue: Limit? }
+
+// `number` counts this browser's watches, from 1. A color watch has `colors` in place of the
+// figures.
+data Entry {
+  number: Int,
+  verdict: Verdict? = none,
+  limit: Limit? = none,
+  score: Score? = none,
+  imagined: Int? = none,
+  colors: Colors? = none,
+}
+  where [verdict is none, score is none, imagined is none].all(
+    is_blank => is_blank == (colors is not none)
+  )
+
 Entry is Json
 Entry is fields.Fields
 
@@ -19,19 +37,45 @@ Book is Json
 
 live book = storage.slot("logbook", Book {})
 
-pub fn record(result: Assessment) { @book.change(it => it.add(result)) }
+pub fn record(result: Result) { @book.change(it => it.add(result)) }
 
-fn Book.add(edit self, result: Assessment) {
-  entry = Entry {
-    number: (@entries.first()?.number else 0) + 1,
-    verdict: result.verdict,
-    limit: result.limit,
-    score: result.score,
-    imagined: result.tally.imagined,
+fn Book.add(edit self, result: Result) {
+  number = (@entries.first()?.number else 0) + 1
+  entry = match result {
+    :usual(it) => Entry {
+      number,
+      verdict: it.verdict,
+      limit: it.limit,
+      score: it.score,
+      imagined: it.tally.imagined,
+    }
+    :colors(it) => Entry {
+      number,
+      colors: Colors {
+        headline: it.headline(),
+        red: it.red.limit,
+        green: it.green.limit,
+        blue: it.blue.limit,
+      },
+    }
   }
 
   @entries.insert(0, entry)
   @entries.truncate(most_entries)
+}
+
+fn limit_cell(limit: Limit?) -> Text {
+  if limit is some(tenths) { scoring.limit_text(tenths) } else { "–" }
+}
+
+fn Entry.verdict_cell(self) -> Text {
+  if @colors is some(colors) { return colors.headline.title() }
+  (@verdict else panic("a usual watch has no verdict")).title
+}
+
+fn Entry.limits_cell(self) -> Text {
+  colors = @colors else return limit_cell(@limit)
+  "Red {limit_cell(colors.red)}, green {limit_cell(colors.green)}, blue {limit_cell(colors.blue)}"
 }
 
 pub view Logbook() {
@@ -54,9 +98,9 @@ pub view Logbook() {
         view cell(entry, field) {
           match field {
             "number" => "No. {entry.number}"
-            "verdict" => "{entry.verdict.title}"
-            "limit" => if entry.limit is some(limit) { "{scoring.limit_text(limit)}" } else { "–" }
-            else => "{@table.cell_text(entry, field)}"
+            "verdict" => "{entry.verdict_cell()}"
+            "limit" => "{entry.limits_cell()}"
+            else => if entry.colors is none { "{@table.cell_text(entry, field)}" } else { "–" }
           }
         }
       </data_table.Table>

@@ -1,5 +1,5 @@
 import test_tabs { css, open_blank_tab }
-import ./helpers { mark_bows, open_first_window, play, play_well }
+import ./helpers { color_answers, mark_bows, open_first_window, play, play_well }
 
 const earlier = `{"entries":[{"number":7,"verdict":"sharp","limit":32,"score":66,"imagined":1}]}`
 
@@ -36,10 +36,28 @@ test "a full logbook drops its oldest entry" {
   tally = scoring.Tally { found: 15, missed: 5, imagined: 2, dismissed: 18 }
   var full = Book {}
   for _ in 0..14 {
-    full.add(Assessment { tally, limit: 60, score: 48, verdict: :steady })
+    full.add(:usual(Assessment { tally, limit: 60, score: 48, verdict: :steady }))
   }
 
   expect full.entries.size == 12 and full.entries[11].number == 3
   expect full.entries[0]
     == Entry { number: 14, verdict: :steady, limit: 60, score: 48, imagined: 2 }
+}
+
+test "both kinds of watch share the numbers and the 12 places, and read back as they were saved" {
+  colors = comparison.compare(7, color_answers(7, [4, 3, 25]))
+  var mixed = json.decode<Book>(earlier)
+  for _ in 0..6 {
+    mixed.add(:usual(colors.red))
+    mixed.add(:colors(colors))
+  }
+
+  expect mixed.entries.map(entry => entry.number) == List.filled_by(12, i => 19 - i)
+  expect mixed.entries[0].verdict_cell() == "You lose blue first"
+  expect mixed.entries[0].limits_cell() == "Red 4.0, green 3.0, blue –"
+  expect json.decode<Book>(json.encode(mixed)) == mixed
+}
+
+test "a line that's of neither kind isn't read" {
+  expect json.try_decode<Book>(earlier.replace(`"verdict":"sharp",`, "")) is none
 }

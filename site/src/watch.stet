@@ -96,7 +96,7 @@ pub fn answer(says_yes: Bool) {
   is_last = kept.change(it => it.answer(says_yes))
   open_window()
   if is_last {
-    logbook.record(@assessment else panic("a finished watch has no result"))
+    logbook.record(:usual(@assessment else panic("a finished watch has no result")))
   }
 }
 
