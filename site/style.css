@@ -40,7 +40,7 @@ main button:not(.plain) { min-height: 2.75rem; padding-inline: 1.1rem }
 }
 
 .panel .row { display: grid; grid-template-columns: auto 1fr; gap: 0.5rem }
-.panel .row > :is(.primary, .unseen:first-child) { grid-column: 1 / -1 }
+.panel .row > :not(.ghost, .ghost + *) { grid-column: 1 / -1 }
 
 .dial output { color: var(--gold); font-variant-numeric: tabular-nums }
 .dial input { width: 100%; accent-color: var(--gold) }
@@ -70,6 +70,7 @@ main button:not(.plain) { min-height: 2.75rem; padding-inline: 1.1rem }
 .looking hgroup { max-width: 40rem }
 .looking hgroup p { font-size: 1rem }
 .examples { display: grid; grid-template-columns: repeat(2, minmax(0, 288px)); gap: clamp(1rem, 4vw, 3rem) }
+@media (min-width: 640px) { .examples-colors { grid-template-columns: repeat(4, minmax(0, 288px)); gap: 1rem } }
 figure { margin: 0 }
 figcaption { margin-top: 0.6rem; text-align: center }
 .pane { display: block; width: 100%; height: auto; border-radius: 50% }
@@ -100,7 +101,9 @@ figcaption { margin-top: 0.6rem; text-align: center }
 .report { display: grid; grid-template-columns: minmax(0, 1fr); gap: 2.5rem; padding-top: 1rem }
 .report details p { max-width: 46rem; margin-top: 0.75rem; color: var(--muted-foreground) }
 .summary { display: grid; grid-template-columns: repeat(auto-fit, minmax(min(26rem, 100%), 1fr)); gap: 2rem 4rem }
-.summary hgroup p { font-size: 1rem }
+.summary hgroup p, .headline p:not(.aside) { font-size: 1rem }
+.summary h3 { font-size: 1.5rem }
+.headline .aside { margin-top: 0.5rem }
 .verdict { color: var(--gold); font-size: 2.5rem; outline: none }
 
 .figures { display: grid; grid-template-columns: 1fr 1fr; gap: 1rem; margin: 0 }

@@ -15,13 +15,19 @@ import ./weather { Weather }
 claim never uses logbook.record except [watch.answer]
 claim never uses Storage.set except [kept.change, logbook.record]
 
-const parts: List<Text> = ["Follow", "Look", "Reveal"]
+table Part  | label: Str {
+  following | "Follow"
+  looking   | "Look"
+  revealing | "Reveal"
+}
 
-live current_part = match watch.phase {
-  :welcome => -1
-  :following(_) => 0
-  :briefing | :looking => 1
-  :report => 2
+live parts = Part.all.filter(part => part != :following or watch.kind == :usual)
+
+live current_part: Part? = match watch.phase {
+  :welcome => none
+  :following(_) => :following
+  :briefing | :looking => :looking
+  :report => :revealing
 }
 
 view Page() {
@@ -41,9 +47,9 @@ view Page() {
     <header class="masthead">
       <h1>"The Last of the Rainbow"</h1>
       <ol class="parts" aria-label="Progress">
-        for i, part in parts key i {
-          <li aria-current={if i == @current_part { "step" } else { "false" }}>
-            {part}
+        for part in @parts {
+          <li aria-current={if part == @current_part { "step" } else { "false" }}>
+            {part.label}
           </li>
         }
       </ol>
@@ -54,7 +60,7 @@ view Page() {
         :welcome | :following(_) => <Outdoors/>
         :briefing => <looking.Briefing/>
         :looking => <looking.Question/>
-        :report => if watch.assessment is some(result) { <Report result={result}/> }
+        :report => if watch.result is some(result) { <Report result={result}/> }
       }
     </main>
     if watch.is_unfinished {
@@ -81,10 +87,14 @@ view Welcome() {
       </p>
     </hgroup>
     <p class="aside">
-      "It takes about three minutes. Turn your screen up, and any night filter off."
+      "It takes about three minutes. A color watch takes about six, and finds which color you lose first. "
+      "Turn your screen up, and any night filter off."
     </p>
-    <button class="primary" autofocus on.click={watch.go_on()}>
-      "Follow the bows"<Icon name={icons.arrow_right}/>
-    </button>
+    <div class="row">
+      <button on.click={watch.choose_colors()}>"Start a color watch"</button>
+      <button class="primary" autofocus on.click={watch.go_on()}>
+        "Follow the bows"<Icon name={icons.arrow_right}/>
+      </button>
+    </div>
   </section>
 }

@@ -66,7 +66,7 @@ pub view Controls(bow: Bow) {
       if bow == :outer {
         <button type="button" class="ghost" on.click={watch.go_back()}>"Back"</button>
       }
-      <button type="button" class="unseen" on.click={mark_unseen()}>"I can't see it"</button>
+      <button type="button" on.click={mark_unseen()}>"I can't see it"</button>
       <button class="primary" disabled={not watch.marks.has(bow)}>
         <Icon name={icons.flag}/>"It ends here"
       </button>

@@ -18,7 +18,7 @@ pub view Gallery(boost: Int) {
       </p>
     </hgroup>
     <ol class="gallery">
-      for number, answer in watch.answers key number {
+      for number, answer in watch.answers_in(none) key number {
         <li><Tile number={number} answer={answer} boost={boost}/></li>
       }
     </ol>

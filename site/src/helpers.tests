@@ -1,5 +1,6 @@
 // Steps that the page tests share.
-import test_tabs { BrowserTab, css, open_tab, wait }
+import json
+import test_tabs { BrowserTab, css, open_blank_tab, open_tab, wait }
 import ./round { Answer, Round }
 import ./spectrum { Hue }
 import ./turns
@@ -103,8 +104,8 @@ pub fn play_well(tab: BrowserTab) -> Round {
   })
 }
 
-// A color watch's answers from someone who says yes to exactly the red, green and blue bows that are
-// at least as strong as `faintest` says. With a 0 there, they say yes to the empty windows too.
+// A color watch's answers from someone who says yes to exactly the red, green and blue bows that
+// are at least as strong as `faintest` says. With a 0 there, they say yes to the empty windows too.
 pub fn color_answers(storm: Int, faintest: [Int; 3]) -> List<Bool> {
   var rounds = Hue.all.map(hue => turns.round_of(storm, hue, [])), said_yes = List<Bool>()
   for number in 0..120 {
@@ -114,4 +115,44 @@ pub fn color_answers(storm: Int, faintest: [Int; 3]) -> List<Bool> {
   }
 
   said_yes
+}
+
+pub fn open_first_color_window(tab: BrowserTab) {
+  tab.click("Start a color watch")
+  open_first_window(tab)
+}
+
+// What's kept of a color watch of storm 7.
+pub fn kept_colors(phase: Str, said_yes: [Bool]) -> Text {
+  json.fill(`{"storm":7,"phase":?,"said_yes":?,"kind":"colors"}`, phase, said_yes)
+}
+
+// Takes up a color watch of storm 7 at its last window, and answers that.
+pub fn at_color_report(said_yes: [Bool]) -> BrowserTab {
+  tab = open_blank_tab()
+  tab.store(:tab, "watch", kept_colors("looking", said_yes[..119]))
+  tab.visit("/")
+  wait(400ms)
+  reply(tab, said_yes[119])
+  tab
+}
+
+// Like `expect_no_hint`, for a color watch.
+pub fn expect_no_color_hint(tab: BrowserTab, storm: Int, said_yes: [Bool], strength: Int) {
+  color = ["red", "green", "blue"][said_yes.size % 3]
+  expect tab.screen() == """
+    at /
+    The Last of the Rainbow Look Reveal Storm {storm}
+    Is there any {color} bow here?
+    Window {said_yes.size + 1} of 120
+    (A window of cloud)
+    [A bow: A bowY] [Only cloud: Only cloudN]
+    If there's a {color} bow, its strength is
+    24\n14\n9\n6\n4\n3\n2\n1
+    [Give up this watch]
+    """
+
+  expect tab.texts(css(".ladder [aria-current=true]")) == ["{strength}"]
+  expect tab.count(css(".answered")) == said_yes.size
+  expect tab.count(css(".yes")) == said_yes.count(said => said)
 }

@@ -3,6 +3,7 @@ import widgets/shortcuts { Command, KeyCaps }
 import ./canvas { Pane }
 import ./porthole { Porthole }
 import ./round { window_count }
+import ./spectrum { Hue }
 import ./staircase { Strength }
 import ./watch
 
@@ -15,17 +16,34 @@ const commands: List<Command<Bool>> = [
 pub view Briefing() {
   <section class="looking">
     <hgroup>
-      <h2>"Now for the windows"</h2>
-      <p>
-        "You'll look through {window_count} of them, and half are empty. The bow's place and slant vary. "
-        "It gets fainter as you answer well, until you can't be sure. Say yes only if you see it."
-      </p>
+      if watch.kind == :usual {
+        <h2>"Now for the windows"</h2>
+        <p>
+          "You'll look through {window_count} of them, and half are empty. The bow's place and slant vary. "
+          "It gets fainter as you answer well, until you can't be sure. Say yes only if you see it."
+        </p>
+      } else {
+        <h2>"Which color do you lose first?"</h2>
+        <p>
+          "You'll look through {watch.kind.window_count} windows, for red, green and blue in turn, and half are empty. "
+          "Each color gets fainter as you answer it well, until you can't be sure. Say yes only if you see it."
+        </p>
+      }
     </hgroup>
-    <div class="examples">
-      <figure>
-        <Example bow={14} label="An example with a bow"/>
-        <figcaption>"A bow"</figcaption>
-      </figure>
+    <div class="examples examples-{watch.kind.name}">
+      if watch.kind == :usual {
+        <figure>
+          <Example bow={14} label="An example with a bow"/>
+          <figcaption>"A bow"</figcaption>
+        </figure>
+      } else {
+        for hue in Hue.all {
+          <figure>
+            <Example bow={24} hue={hue} label="An example with a {hue.name} bow"/>
+            <figcaption>"A {hue.name} bow"</figcaption>
+          </figure>
+        }
+      }
       <figure>
         <Example bow={none} label="An example with no bow"/>
         <figcaption>"Only cloud"</figcaption>
@@ -39,12 +57,18 @@ pub view Briefing() {
 }
 
 pub view Question() {
-  live number = watch.answers.size
+  live number = watch.said_yes.size
 
   <section class="looking">
     <hgroup>
-      <h2>"Is there any bow in this window?"</h2>
-      <p role="status">"Window {@number + 1} of {window_count}"</p>
+      <h2>
+        if watch.hue is some(hue) {
+          "Is there any " <strong>{hue.name}</strong> " bow here?"
+        } else {
+          "Is there any bow in this window?"
+        }
+      </h2>
+      <p role="status">"Window {@number + 1} of {watch.kind.window_count}"</p>
     </hgroup>
     <div class="eyepiece" class.shut={watch.is_shut}>
       <Ticks/>
@@ -61,21 +85,25 @@ pub view Question() {
   </section>
 }
 
-// The examples share a cloud that isn't used in the round.
-view Example(bow: Strength?, label: Str) {
-  <Pane pixels={Porthole(watch.storm, window_count).pixels(bow)} role="img" aria-label={label}/>
+// The examples share a cloud that isn't used in the watch.
+view Example(bow: Strength?, label: Str, hue: Hue? = none) {
+  <Pane
+    pixels={Porthole(watch.storm, watch.kind.window_count).pixels(bow, hue: hue)}
+    role="img"
+    aria-label={label}
+  />
 }
 
 // A tick for each window, round the edge. It shows what was said, and never whether that was right.
 view Ticks() {
   <svg viewBox="-172 -172 344 344" aria-hidden="true">
-    for i in 0..window_count {
-      answer = watch.answers.get(i)
+    for i in 0..watch.kind.window_count {
+      said_yes = watch.said_yes.get(i)
       <path
         d="M 0 -157 v -11"
-        transform="rotate({360 * i / window_count})"
-        class.answered={answer is not none}
-        class.yes={answer?.outcome.said_yes else false}
+        transform="rotate({360 * i / watch.kind.window_count})"
+        class.answered={said_yes is not none}
+        class.yes={said_yes else false}
       />
     }
   </svg>
@@ -83,7 +111,7 @@ view Ticks() {
 
 view Ladder() {
   <div class="ladder">
-    <span id="ladder">"If there's a bow, its strength is"</span>
+    <span id="ladder">"If there's a {spectrum.bow_name(watch.hue)}, its strength is"</span>
     <ol aria-labelledby="ladder">
       for strength in staircase.strengths() {
         <li aria-current={if strength == watch.strength { "true" } else { "false" }}>

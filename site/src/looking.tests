@@ -1,9 +1,10 @@
 import test_tabs { BrowserTab, css, open_tab, role, wait }
 import ./helpers {
-  at_first_window, color_in, color_on_page, expect_drawn, mark_bows, open_first_window, reply,
-  storm_of,
+  at_first_window, color_answers, expect_no_color_hint, open_first_color_window, color_in,
+  color_on_page, expect_drawn, mark_bows, open_first_window, reply, storm_of,
 }
 import ./porthole { side }
+import ./turns
 
 with test_tabs
 
@@ -163,5 +164,71 @@ test "an upright phone and a desktop have the circle in the middle, and the butt
     circle = tab.bounding_box(css(".pane"))
     expect circle.x + 144.0 == F64(width) / 2.0
     expect tab.bounding_box("A bow").y > circle.y + 288.0
+  }
+}
+
+test "a color watch's briefing shows each color and plain cloud, and leads back" {
+  set_time_limit(120s)
+  tab = open_tab("/")
+  storm = storm_of(tab)
+  expect tab.has_text(css(".panel"), "A color watch takes about six")
+  tab.click("Start a color watch")
+  expect tab.texts(css("figcaption")) == ["A red bow", "A green bow", "A blue bow", "Only cloud"]
+  expect tab.texts(css(".parts [aria-current=step]")) == ["Look"]
+  example = Porthole(storm, 120)
+  for hue in Hue.all {
+    pixels = example.pixels(24, hue: hue)
+    expect_drawn(tab, role(:img, "An example with a {hue.name} bow"), pixels, 60)
+  }
+
+  expect_drawn(tab, role(:img, "An example with no bow"), example.plain.bytes, 60)
+
+  tab.click("Back")
+  mark_bows(tab, 80, 60)
+  open_first_window(tab)
+  expect storm_of(tab) == storm and progress(tab) == "Window 1 of 40"
+}
+
+test "each of a color watch's windows names its color, and has only that color's bow and ladder" {
+  set_time_limit(400s)
+  tab = open_tab("/")
+  tab.resize(667, 320)
+  open_first_color_window(tab)
+  storm = storm_of(tab)
+  said_yes = color_answers(storm, [4, 3, 6])
+  var rounds = Hue.all.map(hue => turns.round_of(storm, hue, []))
+  for number, says_yes in said_yes {
+    (bow, strength) = (rounds[number % 3].bow(), rounds[number % 3].strength())
+    expect number > 3 or strength == 24
+    expect_no_color_hint(tab, storm, said_yes[..number], strength)
+    expect_in_sight(tab, 667, 320)
+
+    porthole = Porthole(storm, number)
+    (x, y) = (porthole.crossing.x, porthole.crossing.y)
+    var expected = color_in(porthole.plain.bytes, side, x, y)
+    expected[number % 3] += bow else 0
+    expect color_on_page(tab, css(".pane"), x, y) == expected
+
+    reply(tab, says_yes)
+    rounds[number % 3].answer(says_yes)
+  }
+
+  expect tab.is_visible("You lose blue first")
+}
+
+test "each color's name is in sight with the circle and both buttons, and moves none of them" {
+  set_time_limit(120s)
+  tab = open_tab("/")
+  open_first_color_window(tab)
+  for (width, height) in [(667, 320), (844, 340), (833, 620), (360, 640), (1280, 800)] {
+    tab.resize(width, height)
+    circle = tab.bounding_box(css(".pane"))
+    for _ in Hue.all {
+      expect_in_sight(tab, width, height)
+      name = tab.bounding_box(css("h2 strong"))
+      expect 0.0 <= name.x <= F64(width) - name.width and 0.0 <= name.y <= F64(height) - name.height
+      expect tab.bounding_box(css(".pane")) == circle and not name.overlaps(circle)
+      reply(tab, false)
+    }
   }
 }

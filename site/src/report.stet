@@ -1,29 +1,36 @@
 // The last part of a watch, which says what was seen and shows what was really there.
 import icons { Icon }
 import ./chart { Chart }
+import ./comparison { Comparison }
 import ./gallery { Gallery }
-import ./logbook { Logbook }
+import ./logbook { Logbook, Result }
 import ./round { bow_count }
 import ./scoring { Assessment, Verdict }
+import ./spectrum { Hue }
 import ./unveiling { Unveiling }
 import ./watch
 
-pub view Report(result: Assessment) {
+pub view Report(result: Result) {
   var boost = 100
 
   <div class="report">
-    <section class="summary">
-      <div class="stack">
-        <hgroup>
-          <h2 class="verdict" tabindex="-1" autofocus>{result.verdict.title}</h2>
-          <p>{meaning_of(result.verdict, result.tally.imagined)}</p>
-        </hgroup>
-        <Figures result={result}/>
-      </div>
-      <Chart answers={watch.answers} limit={result.limit}/>
-    </section>
-    <Unveiling limit={result.limit} boost={@boost}/>
-    <Gallery boost={@boost}/>
+    match result {
+      :usual(assessment) => {
+        <Summary result={assessment} hue={none}>
+          <h2 class="verdict" tabindex="-1" autofocus>{assessment.verdict.title}</h2>
+        </Summary>
+        <Unveiling limit={assessment.limit} boost={@boost}/>
+        <Gallery boost={@boost}/>
+      }
+      :colors(colors) => {
+        <Headline colors={colors}/>
+        for hue in Hue.all {
+          <Summary result={colors.of(hue)} hue={hue}>
+            <h3>"{hue.title}: {colors.of(hue).verdict.title}"</h3>
+          </Summary>
+        }
+      }
+    }
     <Logbook/>
     <Method/>
     <footer class="toolbar">
@@ -46,6 +53,28 @@ pub view Report(result: Assessment) {
   </div>
 }
 
+view Headline(colors: Comparison) {
+  <hgroup class="headline">
+    <h2 class="verdict" tabindex="-1" autofocus>{colors.headline().title()}</h2>
+    <p>{colors.explanation()}</p>
+    <p class="aside">"The result depends on your screen, and isn't a test for color blindness."</p>
+  </hgroup>
+}
+
+// What one round found, under the heading in `children`.
+view Summary(result: Assessment, hue: Hue?, children: view()) {
+  <section class="summary">
+    <div class="stack">
+      <hgroup>
+        children()
+        <p>{meaning_of(result.verdict, result.tally.imagined)}</p>
+      </hgroup>
+      <Figures result={result} color={hue?.name else "color"}/>
+    </div>
+    <Chart answers={watch.answers_in(hue)} limit={result.limit}/>
+  </section>
+}
+
 table meaning_of(verdict: Verdict, imagined: Size) -> Str {
   :sharp    | 0 => "You found very faint bows, and knew an empty sky when you saw one. That's seeing, and not wishing."
   :sharp    | _ => "You found very faint bows. Empty sky fooled you too, and that cost you some of your score."
@@ -56,10 +85,10 @@ table meaning_of(verdict: Verdict, imagined: Size) -> Str {
   :unclear  | _ => "Your answers show no strength at which you could reliably tell a bow from cloud. Try a brighter screen, and take your time."
 }
 
-view Figures(result: Assessment) {
+view Figures(result: Assessment, color: Str) {
   <dl class="figures">
     <div>
-      <dt>"Faintest color reliably seen"</dt>
+      <dt>"Faintest {color} reliably seen"</dt>
       if result.limit is some(limit) {
         <dd>{scoring.limit_text(limit)} <small>" parts in 255"</small></dd>
       } else {
@@ -88,6 +117,12 @@ view Method() {
       "allowed for. That sets the score, and each imagined bow takes {scoring.penalty_percent}% off it. "
       "A score of {scoring.good_score} or more is sharp."
     </p>
+    if watch.kind == :colors {
+      <p>
+        "Each color is measured by itself. One goes first if its limit is at least 1.5 times each of the others, "
+        "and one that's too cautious to tell counts as the strongest bow."
+      </p>
+    }
     <p>
       "It's a rough estimate, which depends on your screen and your room as much as on your eyes. "
       "It isn't a medical test."

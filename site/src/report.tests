@@ -1,10 +1,12 @@
 import test_tabs { BrowserTab, css, wait }
 import ./arcs
 import ./helpers {
-  at_first_window, color_in, color_on_page, open_first_window, play, play_well, storm_of,
+  at_color_report, at_first_window, color_answers, color_in, color_on_page, open_first_window, play,
+  play_well, storm_of,
 }
 import ./panorama
 import ./round { Round }
+import ./turns
 
 with test_tabs
 
@@ -176,4 +178,52 @@ test "the figures and the chart describe the answers that were given" {
     expect number_in(tab, dot, "cx").is_near(40.0 + 14.1 * F64(i), 0.2)
     expect corners[i] == "{number_in(tab, dot, "cx")},{number_in(tab, dot, "cy")}"
   }
+}
+
+fn headline(tab: BrowserTab) -> Text { tab.texts(css(".headline")).join("") }
+
+const caution = "The result depends on your screen, and isn't a test for color blindness."
+
+test "each color has its own verdict, figures and chart, and there's no overall score" {
+  set_time_limit(180s)
+  said_yes = color_answers(7, [4, 3, 6])
+  tab = at_color_report(said_yes)
+  expect headline(tab)
+    == "You lose blue first "
+      + "To see it reliably, you needed blue at least 1.5 times as strong as either other color. {caution}"
+  expect tab.texts(css(".summary hgroup"))
+    == ["Red: {wording(:sharp)}", "Green: {wording(:sharp)}", "Blue: {wording(:steady)}"]
+  expect figures(tab).size == 12
+
+  for i, (limit, score, height) in [("4.0", 65, 115.5), ("3.0", 72, 131.8), ("6.0", 55, 92.5)] {
+    answers = turns.round_of(7, Hue.all[i], said_yes).answers
+    found = answers.count(answer => answer.outcome.said_yes)
+    part = ".summary:nth-of-type({i + 1})"
+    expect tab.texts(css("{part} dt"))[0] == "Faintest {Hue.all[i].name} reliably seen"
+    expect tab.texts(css("{part} dd"))
+      == ["{limit} parts in 255", "{score} of 100", "{found} of 20", "0 in 20 empty windows"]
+    expect number_in(tab, css("{part} .limit"), "y1") == height
+    for turn, answer in answers {
+      expect tab.count(css("{part} circle:nth-of-type({turn + 1}).is-{answer.outcome.name}")) == 1
+    }
+  }
+}
+
+test "saying yes to every green window is given as the reason that no color is named" {
+  set_time_limit(180s)
+  tab = at_color_report(color_answers(7, [4, 0, 6]))
+  expect headline(tab)
+    == "The colors can't be compared "
+      + "Green was “Eager guessing”, since you said yes to a third or more of its empty windows. {caution}"
+  expect tab.texts(css(".summary h3"))
+    == ["Red: Sharp sight", "Green: Eager guessing", "Blue: Steady sight"]
+  expect figures(tab)[4..8] == ["Not measured", "0 of 100", "20 of 20", "20 in 20 empty windows"]
+}
+
+test "a color that was never seen is lost first, and is shown as not measured" {
+  set_time_limit(180s)
+  tab = at_color_report(color_answers(7, [4, 3, 25]))
+  expect tab.texts(css(".verdict")) == ["You lose blue first"]
+  expect figures(tab)[8..] == ["Not measured", "0 of 100", "0 of 20", "0 in 20 empty windows"]
+  expect tab.count(css(".limit")) == 2 and not tab.screen().contains("24.0")
 }

@@ -47,6 +47,10 @@ pub table Hue | title: Str | channel: Channel {
   blue        | "Blue"     | 2
 }
 
+pub fn bow_name(hue: Hue?) -> Text {
+  if hue is some(only) { "{only.name} bow" } else { "bow" }
+}
+
 // A bow of one color fades to nothing this far either side of its middle.
 const hue_reach = 48
 

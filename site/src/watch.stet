@@ -4,30 +4,46 @@ import widgets/dialog
 import ./arcs { Degrees }
 import ./background
 import ./clouds { Sky }
+import ./comparison
 import ./kept
-import ./logbook
+import ./logbook { Result }
 import ./panorama
 import ./porthole { Porthole }
 import ./progress { Progress, storm_count }
-import ./round { Round }
-import ./scoring { Assessment }
+import ./round { Answer }
+import ./scoring
+import ./spectrum { Hue }
+import ./turns
 
 // The wide sky's pixels, without and with its bows.
 pub data Scene { plain: Sky, shown: List<u8> }
 
 pub live storm = kept.current.storm
+pub live kind = kept.current.kind
 pub live phase = kept.current.phase
 pub live marks = kept.current.marks()
+pub live said_yes = kept.current.said_yes
 pub live is_unfinished = kept.current.is_begun() and @phase != :report
 pub var scene: Scene? = none
 
+// The waiting window's color, if this is a color watch.
+pub live hue = @kind.hue_at(@said_yes.size)
+
 // The round knows whether the waiting window has a bow. It's private, so that a view is told that
 // only by the window's pixels, and can't give it away.
-live windows = Round.after(@storm, kept.current.said_yes)
-pub live answers = @windows.answers
+live windows = turns.round_of(@storm, @hue, @said_yes)
 pub live strength = @windows.strength()
-pub live waiting_pixels = Porthole(@storm, @answers.size).pixels(@windows.bow())
-pub live assessment: Assessment? = if @windows.is_over() { scoring.assess(@windows) } else { none }
+pub live waiting_pixels = Porthole(@storm, @said_yes.size).pixels(@windows.bow(), hue: @hue)
+
+pub live result: Result? = match (@phase, @kind) {
+  (:report, :usual) => :usual(scoring.assess(@windows))
+  (:report, :colors) => :colors(comparison.compare(@storm, @said_yes))
+  else => none
+}
+
+pub fn answers_in(round_hue: Hue?) -> List<Answer> {
+  turns.round_of(@storm, round_hue, @said_yes).answers
+}
 
 // Each window is shut for a moment before it opens. A second press can't answer one unseen, and its
 // cloud can't be compared with the last.
@@ -72,9 +88,10 @@ pub fn start_over() {
 pub action give_up() {
   skip if running
 
+  lost = if @kind == :usual { "marks and answers" } else { "answers" }
   is_sure = await dialog.confirm(
     "Give up this watch?",
-    detail: "Your marks and answers will be lost, and nothing will go in your logbook.",
+    detail: "Your {lost} will be lost, and nothing will go in your logbook.",
     accept: "Give up",
     decline: "Keep watching",
     is_destructive: true,
@@ -83,6 +100,7 @@ pub action give_up() {
   if is_sure { start_over() }
 }
 
+pub fn choose_colors() { kept.change(it => it.choose_colors()) }
 pub fn move_mark(place: Degrees) { kept.change(it => it.move_mark(place)) }
 pub fn go_back() { kept.change(it => it.go_back()) }
 
@@ -96,7 +114,7 @@ pub fn answer(says_yes: Bool) {
   is_last = kept.change(it => it.answer(says_yes))
   open_window()
   if is_last {
-    logbook.record(:usual(@assessment else panic("a finished watch has no result")))
+    logbook.record(@result else panic("a finished watch has no result"))
   }
 }
 

@@ -4,6 +4,7 @@ import ./helpers {
   at_first_window, expect_drawn, expect_no_hint, mark_bows, open_first_window, play_well, reply,
   storm_of,
 }
+import ./round { Round }
 
 with test_tabs
 
