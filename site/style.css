@@ -102,7 +102,7 @@ figcaption { margin-top: 0.6rem; text-align: center }
 .report details p { max-width: 46rem; margin-top: 0.75rem; color: var(--muted-foreground) }
 .summary { display: grid; grid-template-columns: repeat(auto-fit, minmax(min(26rem, 100%), 1fr)); gap: 2rem 4rem }
 .summary hgroup p, .headline p:not(.aside) { font-size: 1rem }
-.summary h3 { font-size: 1.5rem }
+.summary h3, .group { font-size: 1.5rem }
 .headline .aside { margin-top: 0.5rem }
 .verdict { color: var(--gold); font-size: 2.5rem; outline: none }
 
@@ -139,6 +139,7 @@ figcaption { margin-top: 0.6rem; text-align: center }
 .findings p { margin: 0; font-size: 1rem }
 
 .gallery { display: grid; grid-template-columns: repeat(8, minmax(0, 1fr)); gap: 1.25rem 1rem; margin: 0; padding: 0; list-style: none }
+.group { margin: 1rem 0 0 }
 .gallery li { margin: 0 }
 .tile { display: grid; grid-template-columns: minmax(0, 1fr); gap: 0.5rem; width: 100%; padding: 0; background: none; cursor: zoom-in }
 .tile .caption { display: flex; align-items: center; justify-content: center; gap: 0.4rem; font-size: 0.8rem; white-space: nowrap }

@@ -6,7 +6,9 @@ import ./chart
 import ./evidence { Evidence }
 import ./porthole { Porthole }
 import ./round { Answer }
+import ./spectrum { Hue }
 import ./staircase { Outcome }
+import ./turns
 import ./watch
 
 pub view Gallery(boost: Int) {
@@ -14,22 +16,38 @@ pub view Gallery(boost: Int) {
     <hgroup>
       <h2>"Your windows"</h2>
       <p>
+        if watch.kind == :colors {
+          "Each pixel's difference from the plain sky has been multiplied. "
+        }
         "The same boost finds nothing at all in an empty window. Choose any of them for a closer look."
       </p>
     </hgroup>
-    <ol class="gallery">
-      for number, answer in watch.answers_in(none) key number {
-        <li><Tile number={number} answer={answer} boost={boost}/></li>
+    if watch.kind == :usual {
+      <Tiles hue={none} boost={boost}/>
+    } else {
+      for hue in Hue.all {
+        <h3 class="group">{hue.title}</h3>
+        <Tiles hue={hue} boost={boost}/>
       }
-    </ol>
+    }
   </section>
 }
 
-view Tile(number: Int, answer: Answer, boost: Int) {
+view Tiles(hue: Hue?, boost: Int) {
+  live answers = watch.answers_in(hue)
+
+  <ol class="gallery">
+    for turn, answer in @answers key turn {
+      <li><Tile number={turns.number_of(hue, turn)} hue={hue} answer={answer} boost={boost}/></li>
+    }
+  </ol>
+}
+
+view Tile(number: Int, hue: Hue?, answer: Answer, boost: Int) {
   var evidence: Evidence? = none
   var is_open = false
 
-  task develop { @evidence = await gather(watch.storm, number, answer) }
+  task develop { @evidence = await gather(watch.storm, number, hue, answer) }
 
   <button
     class="plain tile is-{answer.outcome.name}"
@@ -45,18 +63,26 @@ view Tile(number: Int, answer: Answer, boost: Int) {
     <span class="caption"><span class="dot"></span>{chart.label_of(answer.outcome)}</span>
   </button>
   if @is_open and @evidence is some(evidence) {
-    <CloseUp number={number} answer={answer} evidence={evidence} on.close={@is_open = false}/>
+    <CloseUp
+      number={number}
+      hue={hue}
+      answer={answer}
+      evidence={evidence}
+      on.close={@is_open = false}
+    />
   }
 }
 
-fn gather(storm: Int, number: Int, answer: Answer) -> Evidence {
-  await background.compute(() => Evidence.of(Porthole(storm, number), answer))
+fn gather(storm: Int, number: Int, hue: Hue?, answer: Answer) -> Evidence {
+  await background.compute(() => Evidence.of(Porthole(storm, number), answer, hue: hue))
 }
 
-view CloseUp(number: Int, answer: Answer, evidence: Evidence, on.close) {
+view CloseUp(number: Int, hue: Hue?, answer: Answer, evidence: Evidence, on.close) {
   <Dialog class="close-up" aria-label="Window {number + 1}" on.close={on.close()}>
     <hgroup>
-      <h2>"Window {number + 1}"</h2>
+      <h2>
+        "Window {number + 1}" if hue is some(only) { ", for {only.name}" }
+      </h2>
       <p>"{story_of(answer.outcome)} {facts_of(answer, evidence.changed_pixels)}"</p>
     </hgroup>
     <div class="triptych">

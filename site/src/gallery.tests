@@ -1,5 +1,7 @@
 import test_tabs { BrowserTab, css, role, wait }
-import ./helpers { at_first_window, color_in, color_on_page, play_well, storm_of }
+import ./helpers {
+  at_color_report, at_first_window, color_answers, color_in, color_on_page, play_well, storm_of,
+}
 
 with test_tabs
 
@@ -78,4 +80,42 @@ test "each window is shown as it was answered, and only a real bow comes out in 
 
   tab.type("Contrast boost", "50")
   expect tab.attribute(css("li:first-child .boosted"), "style") == "opacity: 0.5;"
+}
+
+test "a color watch's 120 windows are grouped by color, and each bow is boosted in its own" {
+  set_time_limit(300s)
+  said_yes = color_answers(7, [4, 0, 6])
+  tab = at_color_report(said_yes)
+  wait(1s)
+  expect tab.texts(css(".group")) == ["Red", "Green", "Blue"] and tab.count(css(".tile")) == 120
+
+  for channel, hue in Hue.all {
+    answers = turns.round_of(7, hue, said_yes).answers
+    labels = List.filled_by(40, turn => {
+      "Window {3 * turn + channel + 1}: {chart.label_of(answers[turn].outcome)}"
+    })
+
+    for turn, label in labels {
+      tile = css(".gallery:nth-of-type({channel + 1}) li:nth-child({turn + 1}) button")
+      expect tab.attribute(tile, "aria-label") == label
+    }
+
+    for has_bow in [true, false] {
+      turn =
+        answers.find_last_where(it => it.outcome.has_bow == has_bow) else panic("none was shown")
+      window = Porthole(7, 3 * turn + channel)
+      (x, y) = (window.crossing.x, window.crossing.y)
+      var shown = color_in(window.plain.bytes, porthole.side, x, y), boosted = copy shown
+      if has_bow {
+        shown[channel] += answers[turn].strength
+        boosted[channel] += 72
+      }
+
+      tab.click(labels[turn])
+      expect tab.texts(css("dialog h2")) == ["Window {3 * turn + channel + 1}, for {hue.name}"]
+      expect color_on_page(tab, role(:img, "What you were shown"), x, y) == shown
+      expect color_on_page(tab, role(:img, "Boosted"), x, y) == boosted
+      tab.click("Close")
+    }
+  }
 }

@@ -20,7 +20,6 @@ pub view Report(result: Result) {
           <h2 class="verdict" tabindex="-1" autofocus>{assessment.verdict.title}</h2>
         </Summary>
         <Unveiling limit={assessment.limit} boost={@boost}/>
-        <Gallery boost={@boost}/>
       }
       :colors(colors) => {
         <Headline colors={colors}/>
@@ -31,6 +30,7 @@ pub view Report(result: Result) {
         }
       }
     }
+    <Gallery boost={@boost}/>
     <Logbook/>
     <Method/>
     <footer class="toolbar">
