@@ -69,6 +69,7 @@ main button:not(.plain) { min-height: 2.75rem; padding-inline: 1.1rem }
 .looking { display: grid; justify-items: center; gap: 1.75rem; padding-top: clamp(0.5rem, 6vh, 4rem); text-align: center }
 .looking hgroup { max-width: 40rem }
 .looking hgroup p { font-size: 1rem }
+.looking h2 strong { scroll-margin-top: 0.75rem }
 .examples { display: grid; grid-template-columns: repeat(2, minmax(0, 288px)); gap: clamp(1rem, 4vw, 3rem) }
 @media (min-width: 640px) { .examples-colors { grid-template-columns: repeat(4, minmax(0, 288px)); gap: 1rem } }
 figure { margin: 0 }

@@ -87,7 +87,7 @@ view Welcome() {
       </p>
     </hgroup>
     <p class="aside">
-      "It takes about three minutes. A color watch takes about six, and finds which color you lose first. "
+      "It takes about three minutes. A color watch takes about six minutes, and finds which color you lose first. "
       "Turn your screen up, and any night filter off."
     </p>
     <div class="row">

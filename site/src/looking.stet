@@ -1,4 +1,5 @@
 // The second part of a watch, in which each window of cloud gets a yes or a no.
+import browser
 import widgets/shortcuts { Command, KeyCaps }
 import ./canvas { Pane }
 import ./porthole { Porthole }
@@ -63,7 +64,10 @@ pub view Question() {
     <hgroup>
       <h2>
         if watch.hue is some(hue) {
-          "Is there any " <strong>{hue.name}</strong> " bow here?"
+          // A phone may still be scrolled from the briefing, which would hide the color's name.
+          "Is there any "
+          <strong on.mount={element.scroll_into_view(block: :nearest)}>{hue.name}</strong>
+          " bow here?"
         } else {
           "Is there any bow in this window?"
         }

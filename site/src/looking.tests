@@ -171,7 +171,7 @@ test "a color watch's briefing shows each color and plain cloud, and leads back"
   set_time_limit(120s)
   tab = open_tab("/")
   storm = storm_of(tab)
-  expect tab.has_text(css(".panel"), "A color watch takes about six")
+  expect tab.has_text(css(".panel"), "A color watch takes about six minutes")
   tab.click("Start a color watch")
   expect tab.texts(css("figcaption")) == ["A red bow", "A green bow", "A blue bow", "Only cloud"]
   expect tab.texts(css(".parts [aria-current=step]")) == ["Look"]
@@ -231,4 +231,12 @@ test "each color's name is in sight with the circle and both buttons, and moves 
       reply(tab, false)
     }
   }
+}
+
+test "the color's name is in sight on an upright phone that was scrolled to leave the briefing" {
+  tab = open_tab("/")
+  tab.resize(375, 550)
+  open_first_color_window(tab)
+  expect tab.bounding_box(css("h2 strong")).y >= 0.0
+  expect_in_sight(tab, 375, 550)
 }
