@@ -1,8 +1,8 @@
 import json
 import test_tabs { BrowserTab, css, open_blank_tab, open_tab, wait }
 import ./helpers {
-  at_first_window, expect_drawn, expect_no_hint, mark_bows, open_first_window, play_well, reply,
-  storm_of,
+  at_first_window, color_answers, expect_no_color_hint, kept_colors, open_first_color_window,
+  expect_drawn, expect_no_hint, mark_bows, open_first_window, play_well, reply, storm_of,
 }
 import ./round { Round }
 
@@ -196,4 +196,80 @@ test "a duplicated tab goes on with its own copy, and a duplicated report isn't 
   tab.press("n")
   twin.press("n")
   expect logged(duplicate(twin)) == ["No. 9", "No. 8", "No. 7"]
+}
+
+test "a color watch is kept, guarded and can be given up from its first window, and not before" {
+  is_opened = each(false, true)
+  tab = open_tab("/")
+  first_storm = storm_of(tab)
+  tab.click("Start a color watch")
+  if is_opened { open_first_window(tab) }
+  expect tab.is_visible("Give up this watch") == is_opened
+  tab.reload()
+  expect tab.browser_messages().has("Leave site?") == is_opened
+  expect (storm_of(tab) == first_storm) == is_opened
+  expect tab.is_visible(if is_opened { "Window 1 of 120" } else { opening })
+}
+
+test "a color watch comes back to its waiting window, and ends in the report that no reload gives" {
+  set_time_limit(400s)
+  replies = color_answers(7, [4, 3, 6])
+  tab = open_with(kept_colors("looking", []))
+  tab.resize(667, 320)
+  for says_yes in replies[..61] { reply(tab, says_yes) }
+  tab.reload()
+  tab.press("y")
+  expect tab.count(css(".shut")) == 1
+  wait(400ms)
+
+  green = turns.round_of(7, :green, replies).answers[20]
+  expect tab.is_visible("Window 62 of 120")
+  expect_no_color_hint(tab, 7, replies[..61], green.strength)
+  expect_drawn(tab, css(".pane"), Porthole(7, 61).pixels(green.bow(), hue: :green), 100)
+  for box in tab.bounding_boxes(css("h2 strong, .pane, .answers button")) {
+    expect 0.0 <= box.x <= 667.0 - box.width and 0.0 <= box.y <= 320.0 - box.height
+  }
+
+  for says_yes in replies[61..] { reply(tab, says_yes) }
+  report = tab.screen()
+  expect report.contains("You lose blue first")
+  tab.close()
+
+  unbroken = open_with(kept_colors("looking", []), browser: "another")
+  unbroken.resize(667, 320)
+  for says_yes in replies { reply(unbroken, says_yes) }
+  expect unbroken.screen() == report
+}
+
+test "a color watch with too many answers, or too few for its report, gives way to a new storm" {
+  (screen, count) = each(("looking", 121), ("report", 121), ("report", 40))
+  tab = open_with(kept_colors(screen, List.filled(count, false)))
+  expect tab.is_visible(opening) and storm_of(tab) != 7
+  expect tab.stored(:local, "logbook") == earlier
+}
+
+test "an older page's watch and logbook go on, and only a finished color watch adds a line, once" {
+  set_time_limit(600s)
+  tab = open_with(kept_text("looking", 17))
+  expect tab.is_visible("Window 18 of 40")
+  expect_drawn(tab, css(".pane"), Porthole(7, 17).pixels(Round.after(7, [false; 17]).bow()), 100)
+  for _ in 17..40 { reply(tab, false) }
+  older: List<Text> = ["No. 8 Too cautious to tell – 0 0", "No. 7 Sharp sight 3.2 1 66"]
+  expect tab.texts(css("tbody tr")) == older
+
+  tab.click("Another storm")
+  open_first_color_window(tab)
+  for _ in 0..49 { reply(tab, true) }
+  expect tab.is_visible("Window 50 of 120")
+  tab.click("Give up this watch")
+  expect tab.has_text(css("dialog"), "Your answers will be lost")
+  tab.click("Give up")
+
+  open_first_color_window(tab)
+  for says_yes in color_answers(storm_of(tab), [4, 3, 6]) { reply(tab, says_yes) }
+  tab.press("n")
+  for _ in 0..2 { tab.reload() }
+  wait(400ms)
+  expect tab.texts(css("tbody tr"))
+    == ["No. 9 You lose blue first Red 4.0, green 3.0, blue 6.0 – –", older[0], older[1]]
 }
