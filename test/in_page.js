@@ -11,9 +11,10 @@
   // While `held` is a list, the page's long timers wait in it. That keeps a window shut for as long
   // as it takes to look at it, however slow the machine is. The tab's name carries it over a reload.
   let held = window.name == "held" ? [] : null
+  let isHurried = false
   const startTimer = setTimeout
   window.setTimeout = (run, ms, ...rest) =>
-    startTimer(() => (held && ms >= 100 ? held.push(() => run(...rest)) : run(...rest)), ms)
+    startTimer(() => (held && ms >= 100 ? held.push(() => run(...rest)) : run(...rest)), isHurried ? Math.min(ms, 100) : ms)
 
   // Whether this page has ever had a window open, however briefly.
   let hasOpened = false
@@ -49,6 +50,11 @@
       for (const run of held) startTimer(run)
       held = null
       window.name = ""
+    },
+
+    // From now on, a window is shut for only as long as it's held, or a tenth of a second.
+    hurryTimers() {
+      isHurried = true
     },
 
     hasOpened: () => `${hasOpened}`,

@@ -3,7 +3,7 @@
 import /site/src/porthole { Porthole, side }
 import /site/src/round { Round }
 import ./chromium { Browser, give_up }
-import ./watcher { check_window }
+import ./watcher { check_no_hint, check_window }
 
 const pane = ".eyepiece .pane"
 
@@ -39,6 +39,8 @@ fn main() {
 // This watcher is right until the bow is at its faintest, and then errs at every third window.
 fn look_through_windows(edit browser: Browser, storm: Int) -> Round {
   var round = Round(storm), button = "Open the first window"
+
+  // Shut windows are compared with each other, and so are open ones.
   var first_markup = Map<Bool, Text>()
   while not round.is_over() {
     number = round.answers.size
@@ -57,7 +59,7 @@ fn look_through_windows(edit browser: Browser, storm: Int) -> Round {
     }
 
     check_window(edit browser, "shut window {number + 1}", pane, shut_window)
-    check_no_hint(edit browser, edit first_markup, round, is_open: false)
+    check_no_hint(edit browser, edit first_markup, false, number, round.strength())
 
     _ = browser.run("releaseTimers")
     browser.wait_for(".eyepiece:not(.shut)")
@@ -68,7 +70,7 @@ fn look_through_windows(edit browser: Browser, storm: Int) -> Round {
       check_window(edit browser, "the wiped window", pane, pixels)
     }
 
-    check_no_hint(edit browser, edit first_markup, round, is_open: true)
+    check_no_hint(edit browser, edit first_markup, true, number, round.strength())
     check_all_visible(edit browser)
 
     is_wrong = number >= 30 and number % 3 == 0
@@ -84,15 +86,6 @@ fn look_through_windows(edit browser: Browser, storm: Int) -> Round {
 
   browser.click(button)
   round
-}
-
-// Windows with a bow and without all have to have the markup that the first one had, shut and open.
-fn check_no_hint(edit browser: Browser, edit first: Map<Bool, Text>, round: Round, is_open: Bool) {
-  markup = browser.run("unexplainedMarkup", ["{round.answers.size}", "{round.strength()}"])
-  expected = first.get_or_insert(is_open, markup)
-  if markup == expected { return }
-  new_tags = markup.split('<').list().filter(tag => not expected.contains("<{tag}"))
-  give_up("window {round.answers.size + 1}'s markup differs from the first's: {new_tags.join(" ")}")
 }
 
 fn check_all_visible(edit browser: Browser) {

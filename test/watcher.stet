@@ -4,6 +4,8 @@ import /site/src/evidence { Evidence }
 import /site/src/panorama
 import /site/src/porthole { Porthole, side }
 import /site/src/round { Answer, Round, window_count }
+import /site/src/spectrum { Hue }
+import /site/src/turns
 import ./chromium { Browser, Picture, give_up }
 
 // Both bows are marked here.
@@ -53,7 +55,7 @@ pub fn check_examples(edit browser: Browser, storm: Int) {
 }
 
 pub fn check_report(edit browser: Browser, storm: Int, answers: [Answer]) {
-  for number, answer in answers { check_tile(edit browser, storm, number, answer) }
+  for turn, answer in answers { check_tile(edit browser, storm, none, turn, answer) }
 
   plain = panorama.plain(storm)
   shown = panorama.with_bows(plain.bytes, storm)
@@ -71,24 +73,43 @@ pub fn check_report(edit browser: Browser, storm: Int, answers: [Answer]) {
   }
 }
 
-fn check_tile(edit browser: Browser, storm: Int, number: Int, answer: Answer) {
-  window = Porthole(storm, number)
-  expected = Evidence.of(window, answer)
-  (name, tile) = ("window {number + 1}", ".gallery li:nth-child({number + 1})")
+// Windows with a bow and without all have to have the markup that the first of their `group` had.
+pub fn check_no_hint<G: Key + Copy + Owned>(
+  edit browser: Browser,
+  edit first: Map<G, Text>,
+  group: G,
+  number: Int,
+  strength: Int,
+) {
+  markup = browser.run("unexplainedMarkup", ["{number}", "{strength}"])
+  expected = first.get_or_insert(group, markup)
+  if markup == expected { return }
+  new_tags = markup.split('<').list().filter(tag => not expected.contains("<{tag}"))
+  give_up("window {number + 1}'s markup differs from the first's: {new_tags.join(" ")}")
+}
 
-  // A tile is scaled down, so this just asks whether it's much greener where a bow would cross.
+pub fn check_tile(edit browser: Browser, storm: Int, hue: Hue?, turn: Int, answer: Answer) {
+  number = turns.number_of(hue, turn)
+  window = Porthole(storm, number)
+  expected = Evidence.of(window, answer, hue: hue)
+  name = "window {number + 1}"
+  tile = ".gallery:nth-of-type({(hue?.channel else 0) + 1}) li:nth-child({turn + 1})"
+
+  // A tile is scaled down, so this just asks whether its color is much higher where a bow would
+  // cross.
   browser.wait_for_paint("{tile} .boosted")
   small = browser.screenshot("{tile} .layers")
   (x, y) = (window.crossing.x, window.crossing.y)
-  green = small.bytes[3 * (y * small.width / side * small.width + x * small.width / side) + 1]
-  lift = Int(green) - window.plain.bytes[3 * (y * side + x) + 1]
+  channel = (hue else :green).channel
+  level = small.bytes[3 * (y * small.width / side * small.width + x * small.width / side) + channel]
+  lift = Int(level) - window.plain.bytes[3 * (y * side + x) + channel]
   is_right = if answer.outcome.has_bow { lift > 40 } else { lift.abs() <= 3 }
   if not is_right {
-    give_up("{name} was {answer.outcome.name}, and its tile is {lift} greener")
+    give_up("{name} was {answer.outcome.name}, and its tile is {lift} higher")
   }
 
   // A few are opened for a closer look, which isn't scaled.
-  if number % 8 != 0 { return }
+  if turn % 8 != 0 { return }
   label = browser.run("label", ["{tile} button"])
   browser.click(label)
   check_window(edit browser, "{name}'s plain sky", "[aria-label='The plain sky']", expected.plain)
