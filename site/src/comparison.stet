@@ -16,7 +16,7 @@ pub fn Headline.title(self) -> Text {
   }
 }
 
-pub fn compare(storm: Int, said_yes: [Bool]) -> Comparison {
+pub fn compare(storm: Size, said_yes: [Bool]) -> Comparison {
   require said_yes.size == 120
 
   // Each color is assessed on its own round, as a usual watch is.
