@@ -227,3 +227,11 @@ test "a color that was never seen is lost first, and is shown as not measured" {
   expect figures(tab)[8..] == ["Not measured", "0 of 100", "0 of 20", "0 in 20 empty windows"]
   expect tab.count(css(".limit")) == 2 and not tab.screen().contains("24.0")
 }
+
+test "a color watch's report fits a phone, even with its longest headline" {
+  set_time_limit(180s)
+  tab = at_color_report(List.filled(120, false))
+  tab.resize(360, 640)
+  expect tab.texts(css(".verdict")) == ["The colors can't be compared"]
+  expect not tab.overflows_horizontally(css("html"))
+}
