@@ -239,4 +239,10 @@ test "the color's name is in sight on an upright phone that was scrolled to leav
   open_first_color_window(tab)
   expect tab.bounding_box(css("h2 strong")).y >= 0.0
   expect_in_sight(tab, 375, 550)
+
+  // Later windows leave the page wherever it's been scrolled.
+  tab.scroll_by(css(".eyepiece"), 0.0, 1000.0)
+  circle = tab.bounding_box(css(".pane"))
+  reply(tab, false)
+  expect tab.bounding_box(css(".pane")) == circle and tab.bounding_box(css("h2 strong")).y < 0.0
 }
