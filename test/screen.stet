@@ -28,6 +28,7 @@ fn main() {
   check_all_visible(edit browser)
   check_repainted(edit browser)
 
+  _ = browser.run("hurryTimers")
   round = look_through_windows(edit browser, storm)
   check_all_visible(edit browser)
   watcher.check_report(edit browser, storm, round.answers)
@@ -59,7 +60,16 @@ fn look_through_windows(edit browser: Browser, storm: Int) -> Round {
     }
 
     check_window(edit browser, "shut window {number + 1}", pane, shut_window)
-    check_no_hint(edit browser, edit first_markup, false, number, round.strength())
+
+    // The ladder stays where it was until the last answer stands, as it does after a reload.
+    pending = if number < first_reloaded { round.answers.last() } else { none }
+    check_no_hint(
+      edit browser,
+      edit first_markup,
+      false,
+      number,
+      pending?.strength else round.strength(),
+    )
 
     _ = browser.run("releaseTimers")
     browser.wait_for(".eyepiece:not(.shut)")
@@ -85,6 +95,7 @@ fn look_through_windows(edit browser: Browser, storm: Int) -> Round {
   }
 
   browser.click(button)
+  browser.wait_for(".report")
   round
 }
 

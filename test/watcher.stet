@@ -26,6 +26,7 @@ pub fn mark_bows(edit browser: Browser) {
 }
 
 pub fn say_yes_to_all(edit browser: Browser, storm: Int) -> Round {
+  _ = browser.run("hurryTimers")
   browser.click("Open the first window")
   var round = Round(storm)
   while not round.is_over() {

@@ -11,8 +11,8 @@ import ./stage { Stage }
 import ./watch
 import ./weather { Weather }
 
-// Only an answer writes in the logbook. A reload and giving up never do.
-claim never uses logbook.record except [watch.answer]
+// Only an answer that comes to stand writes in the logbook. Giving up never does.
+claim never uses logbook.record except [watch.let_stand]
 claim never uses Storage.set except [kept.change, logbook.record]
 
 table Part  | label: Str {
@@ -64,7 +64,9 @@ view Page() {
       }
     </main>
     if watch.is_unfinished {
-      <button class="ghost give-up" on.click={watch.give_up()}>"Give up this watch"</button>
+      <button class="ghost give-up" disabled={watch.is_all_answered} on.click={watch.give_up()}>
+        "Give up this watch"
+      </button>
     }
     <dialog.ConfirmDialog/>
   </div>

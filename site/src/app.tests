@@ -89,6 +89,7 @@ test "every screen fits a phone, and a double tap on the last window doesn't los
   // The report's button turns up just where the finger is.
   for _ in 0..39 { reply(tab, false) }
   tab.click("Only cloud")
+  wait(1250ms)
   expect tab.is_disabled("Another storm")
   wait(400ms)
   expect tab.is_enabled("Another storm") and tab.is_visible("Too cautious to tell")

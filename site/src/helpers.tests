@@ -30,10 +30,15 @@ pub fn at_first_window() -> BrowserTab {
   tab
 }
 
-// Answers, and waits for the next window to open.
+// Answers, and waits for the next window to open, or for the report. That takes longer in a usual
+// watch, and after a last answer.
 pub fn reply(tab: BrowserTab, says_yes: Bool) {
+  status = tab.texts(css("hgroup [role=status]")).join("")
   tab.press(if says_yes { "y" } else { "n" })
-  wait(400ms)
+  wait(match status {
+    "Window 40 of 40" | "Window 120 of 120" => 1600ms
+    else => if status.ends_with("of 40") { 1250ms } else { 400ms }
+  })
 }
 
 pub fn color_on_page(tab: BrowserTab, target: Str, x: Int, y: Int) -> List<Int> {

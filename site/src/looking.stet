@@ -58,8 +58,6 @@ pub view Briefing() {
 }
 
 pub view Question() {
-  live number = watch.said_yes.size
-
   <section class="looking">
     <hgroup>
       <h2>
@@ -72,11 +70,16 @@ pub view Question() {
           "Is there any bow in this window?"
         }
       </h2>
-      <p role="status">"Window {@number + 1} of {watch.kind.window_count}"</p>
+      <p role="status">"Window {watch.window_number + 1} of {watch.kind.window_count}"</p>
     </hgroup>
     <div class="eyepiece" class.shut={watch.is_shut}>
       <Ticks/>
-      <Pane key={@number} pixels={watch.waiting_pixels} role="img" aria-label="A window of cloud"/>
+      <Pane
+        key={watch.said_yes.size}
+        pixels={watch.waiting_pixels}
+        role="img"
+        aria-label="A window of cloud"
+      />
     </div>
     <div class="row answers">
       for command in commands key command.id {

@@ -59,7 +59,7 @@ test "saying yes again and again never makes the bow fainter" {
   tab = at_first_window()
   for _ in 0..10 {
     tab.click("A bow")
-    wait(400ms)
+    wait(1250ms)
     expect strength_shown(tab) == "24"
   }
 
@@ -68,19 +68,42 @@ test "saying yes again and again never makes the bow fainter" {
   expect tab.count(css(".answered")) == 11 and tab.count(css(".answered.yes")) == 10
 }
 
+test "a usual watch's ladder moves only when the next window opens, after a right answer or a wrong one" {
+  set_time_limit(120s)
+  tab = at_first_window()
+  var expected = round.Round(storm_of(tab)), moves = Set<Int>()
+  for number in 0..20 {
+    before = expected.strength()
+    says_yes = (expected.bow() is not none) != (number % 10 == 9)
+    tab.press(if says_yes { "y" } else { "n" })
+    wait(1150ms)
+    expect strength_shown(tab) == "{before}" and tab.count(css(".shut")) == 1
+
+    wait(100ms)
+    expected.answer(says_yes)
+    expect strength_shown(tab) == "{expected.strength()}" and tab.count(css(".shut")) == 0
+    moves.add((expected.strength() - before).clamp(-1, 1))
+  }
+
+  expect moves.size == 3
+}
+
 test "a double click answers one window" {
   tab = at_first_window()
   tab.double_click("Only cloud")
-  wait(1s)
+  wait(2s)
   expect progress(tab) == "Window 2 of 40" and tab.count(css(".answered.yes")) == 0
 }
 
-test "a window stays shut for about a third of a second, and takes no answer until it opens" {
-  tab = at_first_window()
+test "the next window stays shut for its moment, or its pause, and takes no answer until it opens" {
+  (count, almost) = each((120, 300ms), (40, 1150ms))
+  tab = open_tab("/")
+  if count == 40 { mark_bows(tab, 80, 60) } else { tab.click("Start a color watch") }
+  open_first_window(tab)
   tab.press("n")
-  wait(300ms)
+  wait(almost)
   tab.press("y")
-  expect progress(tab) == "Window 2 of 40" and tab.count(css(".shut")) == 1
+  expect progress(tab) == "Window 2 of {count}" and tab.count(css(".shut")) == 1
   wait(100ms)
   expect tab.count(css(".shut")) == 0
 }
@@ -90,7 +113,7 @@ test "a key that's held down answers one window" {
   tab = at_first_window()
   tab.focus("A bow")
   tab.key_down(key)
-  wait(1s)
+  wait(2s)
   tab.key_repeat(key)
   tab.key_up(key)
   expect progress(tab) == "Window 2 of 40"
@@ -100,7 +123,7 @@ test "a capital Y or N answers, and Ctrl+Y doesn't" {
   tab = at_first_window()
   for (key, answered) in [("shift+y", 1), ("shift+n", 2), ("ctrl+y", 2)] {
     tab.press(key)
-    wait(400ms)
+    wait(1250ms)
     expect tab.count(css(".answered")) == answered and tab.count(css(".yes")) == 1
   }
 }

@@ -1,6 +1,7 @@
 // All that a watcher has done in one watch. Everything that's shown or measured follows from it.
 import json { Json }
 import ./arcs { Bow, Degrees }
+import ./staircase { Strength }
 import ./turns { Kind }
 
 pub const storm_count = 1_000_000
@@ -10,8 +11,9 @@ pub type Storm = Int where 0 <= it < storm_count
 
 pub type Phase = welcome | following(Bow) | briefing | looking | report
 
-// A bow has no mark until its marker has been moved. `said_yes` has each answer so far. Older
-// pages kept no `kind`, and had only the usual one.
+// A bow has no mark until its marker has been moved. `said_yes` has each answer so far, and all of
+// them stand unless `can_take_back`, when the latest doesn't yet. Older pages kept neither that nor
+// `kind`, and had only the usual one.
 pub type Progress {
   pub readonly storm: Storm,
   pub readonly phase: Phase,
@@ -19,15 +21,18 @@ pub type Progress {
   outer_mark: Degrees?,
   pub readonly said_yes: List<Bool>,
   pub readonly kind: Kind = :usual,
+  pub readonly can_take_back: Bool = false,
 }
-  // The parts of a watch are taken in order, and the report comes with the last answer.
+  // The parts of a watch are taken in order, and the report comes when the last answer stands.
   claim match @phase {
     :welcome => @inner_mark is none and @said_yes.is_empty()
     :following(bow) => (bow == :inner or @inner_mark is not none) and @said_yes.is_empty()
     :briefing => @said_yes.is_empty()
+    :looking if @can_take_back => @said_yes.size <= @kind.window_count
     :looking => @said_yes.size < @kind.window_count
     :report => @said_yes.size == @kind.window_count
   }
+  claim if @can_take_back { @phase == :looking and not @said_yes.is_empty() }
   // A usual watch marks both bows before its briefing. A color watch starts there, and marks none.
   claim match (@kind, @phase) {
     (:usual, :welcome | :following(_)) => true
@@ -47,6 +52,7 @@ pub fn Progress.new(storm: Storm) -> Progress {
     outer_mark: none,
     said_yes: [],
     kind: :usual,
+    can_take_back: false,
   }
 }
 
@@ -109,23 +115,48 @@ pub fn Progress.go_back(edit self) {
   }
 }
 
-// Returns true if this answer finished the watch.
-pub fn Progress.answer(edit self, says_yes: Bool) -> Bool {
-  claim if old @phase == :looking {
-    @said_yes == old @said_yes + [says_yes]
+pub fn Progress.is_all_answered(self) -> Bool { @said_yes.size == @kind.window_count }
+
+// A watch waits for its latest answer to stand if what comes next would tell whether that was
+// right. The report would, and so would the strength of the same round's next bow.
+pub fn Progress.is_paused(self) -> Bool {
+  @can_take_back and (@kind == :usual or @is_all_answered())
+}
+
+// The strength on the ladder, which doesn't move while the watch is paused.
+pub fn Progress.strength(self) -> Strength {
+  number = if @is_paused() { @said_yes.size - 1 } else { @said_yes.size }
+  turns.round_of(@storm, @kind.hue_at(number), @said_yes[..number]).strength()
+}
+
+pub fn Progress.answer(edit self, says_yes: Bool) {
+  claim if old @phase == :looking and not (old self).is_paused() {
+    @said_yes == old @said_yes + [says_yes] and @can_take_back
   } else {
     self == old self
   }
 
-  claim self == Progress { ..old self, phase: @phase, said_yes: @said_yes }
-  claim result
-    == (@said_yes.size > old @said_yes.size
-      and @said_yes.size == if @kind == :usual { 40 } else { 120 })
+  claim self == Progress { ..old self, said_yes: @said_yes, can_take_back: @can_take_back }
 
-  if @phase != :looking { return false }
+  if @phase != :looking or @is_paused() { return }
   @said_yes.push(says_yes)
-  if @said_yes.size == @kind.window_count { @phase = :report }
-  @phase == :report
+  @can_take_back = true
+}
+
+// Makes the latest answer final. Returns true if that finished the watch.
+pub fn Progress.let_stand(edit self) -> Bool {
+  claim result
+    == (old @phase == :looking and @said_yes.size == if @kind == :usual { 40 } else { 120 })
+  claim self == Progress {
+    ..old self,
+    phase: if result { :report } else { old @phase },
+    can_take_back: false,
+  }
+
+  is_last = @can_take_back and @is_all_answered()
+  @can_take_back = false
+  if is_last { @phase = :report }
+  is_last
 }
 
 // Nothing is kept until the watch has begun.

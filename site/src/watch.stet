@@ -15,6 +15,9 @@ import ./scoring
 import ./spectrum { Hue }
 import ./turns
 
+// How long a paused watch waits before its latest answer stands.
+const pause_time = 1200ms
+
 // The wide sky's pixels, without and with its bows.
 pub data Scene { plain: Sky, shown: List<u8> }
 
@@ -23,16 +26,20 @@ pub live kind = kept.current.kind
 pub live phase = kept.current.phase
 pub live marks = kept.current.marks()
 pub live said_yes = kept.current.said_yes
+pub live is_all_answered = kept.current.is_all_answered()
+pub live strength = kept.current.strength()
 pub live is_unfinished = kept.current.is_begun() and @phase != :report
 pub var scene: Scene? = none
 
+// The waiting window's number, from 0. The last window stays, shut, until its answer stands.
+pub live window_number = min(@said_yes.size, @kind.window_count - 1)
+
 // The waiting window's color, if this is a color watch.
-pub live hue = @kind.hue_at(@said_yes.size)
+pub live hue = @kind.hue_at(@window_number)
 
 // The round knows whether the waiting window has a bow. It's private, so that a view is told that
 // only by the window's pixels, and can't give it away.
 live windows = turns.round_of(@storm, @hue, @said_yes)
-pub live strength = @windows.strength()
 pub live waiting_pixels = Porthole(@storm, @said_yes.size).pixels(@windows.bow(), hue: @hue)
 
 pub live result: Result? = match (@phase, @kind) {
@@ -47,7 +54,7 @@ pub fn answers_in(round_hue: Hue?) -> List<Answer> {
 
 // Each window is shut for a moment before it opens. A second press can't answer one unseen, and its
 // cloud can't be compared with the last.
-pub live is_shut = open_window.running
+pub live is_shut = open_window.running or kept.current.is_paused()
 
 task paint_scene {
   restart on @storm
@@ -62,6 +69,7 @@ task paint_scene {
 // A page comes back by a reload, or else by Back, which can wake it after the watch has gone on.
 task come_back {
   loop {
+    if kept.current.can_take_back { let_stand() }
     if @phase == :looking { open_window() }
     await Window.wait_for(["pageshow"])
     storm_left = @storm
@@ -111,9 +119,22 @@ pub fn go_on() {
 
 pub fn answer(says_yes: Bool) {
   if @is_shut or give_up.running { return }
-  is_last = kept.change(it => it.answer(says_yes))
+  kept.change(it => it.answer(says_yes))
   open_window()
-  if is_last {
+  if kept.current.is_paused() { pause() }
+}
+
+action pause() {
+  restart if running
+
+  await sleep(pause_time)
+  if kept.current.is_paused() { let_stand() }
+}
+
+pub fn let_stand() {
+  is_finished = kept.change(it => it.let_stand())
+  if is_finished {
+    open_window()  // A late tap that was meant for the last window mustn't land on the report.
     logbook.record(@result else panic("a finished watch has no result"))
   }
 }

@@ -193,8 +193,8 @@ test "a duplicated tab goes on with its own copy, and a duplicated report isn't 
   twin.reload()
   wait(400ms)
   expect tab.count(css(".yes")) == 1 and twin.count(css(".yes")) == 0
-  tab.press("n")
-  twin.press("n")
+  reply(tab, false)
+  reply(twin, false)
   expect logged(duplicate(twin)) == ["No. 9", "No. 8", "No. 7"]
 }
 
@@ -272,4 +272,35 @@ test "an older page's watch and logbook go on, and only a finished color watch a
   wait(400ms)
   expect tab.texts(css("tbody tr"))
     == ["No. 9 You lose blue first Red 4.0, green 3.0, blue 6.0 – –", older[0], older[1]]
+}
+
+// What's kept of a watch of storm 7 that's at its last window.
+const at_last_window: List<Text> = [
+  kept_text("looking", 39),
+  kept_colors("looking", List.filled(119, false)),
+]
+
+test "the report and its line wait for the last answer to stand, which a reload doesn't lose" {
+  set_time_limit(200s)
+  tab = open_with(each(at_last_window))
+  asked = tab.screen()
+  tab.press("y")
+  wait(1150ms)
+  tab.press("n")
+  expect tab.texts(css("hgroup")).all(words => asked.replace("\n", " ").contains(words))
+  expect tab.count(css(".shut")) == 1 and tab.is_disabled("Give up this watch")
+  expect tab.stored(:local, "logbook") == earlier
+
+  if each(false, true) {
+    tab.reload()
+    expect tab.browser_messages() == ["Leave site?"]
+  } else {
+    wait(100ms)
+  }
+
+  expect logged(tab) == ["No. 8", "No. 7"]
+  wait(2s)
+  tab.reload()
+  expect logged(tab) == ["No. 8", "No. 7"]
+    and tab.count(css(".tile:is(.is-found, .is-imagined)")) == 1
 }
