@@ -90,7 +90,17 @@ figcaption { margin-top: 0.6rem; text-align: center }
 
 .answers { flex-wrap: nowrap }
 .answers button { width: 10rem; height: 3.25rem; gap: 0.75rem; font-size: 1rem; touch-action: manipulation }
-@media (hover: none) { .answers kbd { display: none } }
+@media (hover: none) { .replies kbd { display: none } }
+
+/* Where there's room, "Take back" is beside the answers, so that it's in sight whenever they are. */
+.replies { display: grid; place-items: center; gap: 0.5rem 0.75rem }
+.take-back { touch-action: manipulation }
+
+@media (min-width: 640px) and (height >= 38.75rem) {
+  .replies { grid-template-columns: 1fr auto 1fr; width: 100% }
+  .answers { grid-column: 2 }
+  .take-back { justify-self: start }
+}
 
 .ladder { color: var(--muted-foreground); font-size: 0.875rem }
 .ladder ol { display: flex; gap: 0.25rem; margin: 0.4rem 0 0; padding: 0; list-style: none }
@@ -179,6 +189,7 @@ dialog.close-up { width: 60rem; max-width: calc(100vw - 2rem) }
   .masthead h1 { font-size: 1.25rem }
   .panel { grid-template-columns: minmax(0, 1fr) }
   .looking { gap: 1rem; padding-top: 0 }
+  .take-back kbd { display: none }
   h2 { font-size: 1.4rem }
   .gallery { grid-template-columns: repeat(4, minmax(0, 1fr)); gap: 1rem 0.6rem }
   .marker { stroke: #fff; stroke-width: 8 }
@@ -201,12 +212,15 @@ dialog.close-up { width: 60rem; max-width: calc(100vw - 2rem) }
     padding: 0 0.5rem;
 
     main, .looking { display: contents }
-    .masthead, .looking hgroup, .answers, .ladder { grid-column: 2; padding-block: 1.25dvh }
+    .masthead, .looking hgroup, .replies, .ladder { grid-column: 2; padding-block: 1.25dvh }
     .masthead { align-self: end; justify-content: center; column-gap: 0.75rem; min-height: 0 }
     .masthead h1 { width: 100%; font-size: 1rem; text-align: center }
     .parts { gap: 0.75rem }
     .looking h2 { font-size: 1.125rem }
+    .replies { grid-template-columns: minmax(0, 1fr) }
+    .answers { width: 100% }
     .answers button { flex: 1; min-width: 0; padding-inline: 0 }
+    .take-back { min-height: 2.25rem }
     .ladder ol { justify-content: center }
     .give-up { align-self: start; margin-block: 0 }
 

@@ -53,10 +53,24 @@ fn look_through_windows(edit browser: Browser, storm: Int) -> List<Bool> {
 
     _ = browser.run("holdTimers")
     browser.click(button)
-    check_no_hint(edit browser, edit first_markup, (hue, false), number, round.strength())
+    check_no_hint(
+      edit browser,
+      edit first_markup,
+      (hue, false),
+      number,
+      round.strength(),
+      number > 0,
+    )
     _ = browser.run("releaseTimers")
     browser.wait_for(".eyepiece:not(.shut)")
-    check_no_hint(edit browser, edit first_markup, (hue, true), number, round.strength())
+    check_no_hint(
+      edit browser,
+      edit first_markup,
+      (hue, true),
+      number,
+      round.strength(),
+      number > 0,
+    )
     if not pictured.has((hue, round.bow() else 0)) {
       pictured.add((hue, round.bow() else 0))
       pixels = Porthole(storm, number).pixels(round.bow(), hue: hue)

@@ -98,9 +98,10 @@
     },
 
     // The whole document, less what the earlier answers account for: their ticks, the window's
-    // number, and the ladder's rung.
-    unexplainedMarkup(answered, strength) {
+    // number, the ladder's rung, and whether the latest is on offer to be taken back.
+    unexplainedMarkup(answered, strength, isOnOffer) {
       const page = document.documentElement.cloneNode(true)
+      if (isOnOffer == "true") page.querySelector(".take-back").toggleAttribute("disabled")
       page.querySelectorAll(".eyepiece path").forEach((tick, i) => {
         if (i < answered) tick.classList.remove("answered", "yes")
         if (!tick.classList.length) tick.removeAttribute("class")

@@ -69,6 +69,7 @@ fn look_through_windows(edit browser: Browser, storm: Int) -> Round {
       false,
       number,
       pending?.strength else round.strength(),
+      pending is not none,
     )
 
     _ = browser.run("releaseTimers")
@@ -80,7 +81,7 @@ fn look_through_windows(edit browser: Browser, storm: Int) -> Round {
       check_window(edit browser, "the wiped window", pane, pixels)
     }
 
-    check_no_hint(edit browser, edit first_markup, true, number, round.strength())
+    check_no_hint(edit browser, edit first_markup, true, number, round.strength(), false)
     check_all_visible(edit browser)
 
     is_wrong = number >= 30 and number % 3 == 0

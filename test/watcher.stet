@@ -81,8 +81,9 @@ pub fn check_no_hint<G: Key + Copy + Owned>(
   group: G,
   number: Int,
   strength: Int,
+  is_on_offer: Bool,
 ) {
-  markup = browser.run("unexplainedMarkup", ["{number}", "{strength}"])
+  markup = browser.run("unexplainedMarkup", ["{number}", "{strength}", "{is_on_offer}"])
   expected = first.get_or_insert(group, markup)
   if markup == expected { return }
   new_tags = markup.split('<').list().filter(tag => not expected.contains("<{tag}"))

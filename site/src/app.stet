@@ -40,6 +40,9 @@ view Page() {
     } else if keys.answer_of(event) is some(says_yes) {
       event.prevent_default()
       watch.answer(says_yes)
+    } else if keys.takes_back(event) {
+      event.prevent_default()
+      watch.take_back()
     }
   }
 

@@ -65,16 +65,22 @@ pub fn expect_drawn(tab: BrowserTab, target: Str, pixels: [u8], count: Int, from
   }
 }
 
+// All that the page says, but for the key cap on "Take back", which a narrow view leaves out.
+fn words_of(tab: BrowserTab) -> Text {
+  tab.screen().replace("Take back: Take backBackspace", "Take back")
+}
+
 // Expects all that the page says, and every tick, to follow from the earlier answers alone. So none
 // of it can tell whether the waiting window has a bow.
 pub fn expect_no_hint(tab: BrowserTab, storm: Int, answers: [Answer], strength: Int) {
-  expect tab.screen() == """
+  expect words_of(tab) == """
     at /
     The Last of the Rainbow Follow Look Reveal Storm {storm}
     Is there any bow in this window?
     Window {answers.size + 1} of 40
     (A window of cloud)
     [A bow: A bowY] [Only cloud: Only cloudN]
+    [Take back, disabled]
     If there's a bow, its strength is
     24\n14\n9\n6\n4\n3\n2\n1
     [Give up this watch]
@@ -143,15 +149,22 @@ pub fn at_color_report(said_yes: [Bool]) -> BrowserTab {
 }
 
 // Like `expect_no_hint`, for a color watch.
-pub fn expect_no_color_hint(tab: BrowserTab, storm: Int, said_yes: [Bool], strength: Int) {
+pub fn expect_no_color_hint(
+  tab: BrowserTab,
+  storm: Int,
+  said_yes: [Bool],
+  strength: Int,
+  is_on_offer: Bool = false,
+) {
   color = ["red", "green", "blue"][said_yes.size % 3]
-  expect tab.screen() == """
+  expect words_of(tab) == """
     at /
     The Last of the Rainbow Look Reveal Storm {storm}
     Is there any {color} bow here?
     Window {said_yes.size + 1} of 120
     (A window of cloud)
     [A bow: A bowY] [Only cloud: Only cloudN]
+    [Take back{if is_on_offer { "" } else { ", disabled" }}]
     If there's a {color} bow, its strength is
     24\n14\n9\n6\n4\n3\n2\n1
     [Give up this watch]

@@ -1,4 +1,4 @@
-// Which keys answer a window.
+// Which keys answer a window, and which takes an answer back.
 import unicode
 
 // Gives true for "A bow", false for "Only cloud", and none for a press that answers nothing.
@@ -14,6 +14,16 @@ pub fn answer_of(press: KeyEvent) -> Bool? {
     "n" | "N" => false
     else => if is_non_latin_letter(press.key) { answer_at(press.code) } else { none }
   }
+}
+
+pub fn takes_back(press: KeyEvent) -> Bool {
+  claim if press.repeat or press.ctrl or press.alt or press.meta {
+    not result
+  } else {
+    result == (press.key == "Backspace")
+  }
+
+  press.key == "Backspace" and not (press.repeat or press.ctrl or press.alt or press.meta)
 }
 
 table answer_at(place: Str) -> Bool? {

@@ -81,12 +81,22 @@ pub view Question() {
         aria-label="A window of cloud"
       />
     </div>
-    <div class="row answers">
-      for command in commands key command.id {
-        <button aria-label={command.label} on.click={watch.answer(command.id)}>
-          {command.label}<KeyCaps keys={command.keys}/>
-        </button>
-      }
+    <div class="replies">
+      <div class="row answers">
+        for command in commands key command.id {
+          <button aria-label={command.label} on.click={watch.answer(command.id)}>
+            {command.label}<KeyCaps keys={command.keys}/>
+          </button>
+        }
+      </div>
+      <button
+        class="take-back"
+        aria-label="Take back"
+        disabled={not watch.can_take_back}
+        on.click={watch.take_back()}
+      >
+        "Take back"<KeyCaps keys="backspace"/>
+      </button>
     </div>
     <Ladder/>
   </section>

@@ -1,4 +1,4 @@
-import test_tabs { BrowserTab, css, open_tab, role, wait }
+import test_tabs { BrowserTab, css, open_blank_tab, open_tab, role, wait }
 import ./helpers {
   at_first_window, color_answers, expect_no_color_hint, open_first_color_window, color_in,
   color_on_page, expect_drawn, mark_bows, open_first_window, reply, storm_of,
@@ -138,19 +138,28 @@ test "the keys answer nothing until a window is open" {
   expect progress(tab) == "Window 1 of 40"
 }
 
-// Expects the whole circle, at its own size, and both buttons to be inside a view of this size.
+// Expects the whole circle, at its own size, and both answers to be inside a view of this size, and
+// "Take back" too if it's at least 667 wide.
 fn expect_in_sight(tab: BrowserTab, width: Int, height: Int) {
-  [circle, yes, no] = tab.bounding_boxes(css(".pane, .answers button")) else panic("one is hidden")
+  [circle, yes, no, back] =
+    tab.bounding_boxes(css(".pane, .replies button")) else panic("one is hidden")
+  expect not back.overlaps(circle) and not back.overlaps(yes) and not back.overlaps(no)
   expect circle.width == 288.0 and circle.height == 288.0
   expect not circle.overlaps(yes) and not circle.overlaps(no) and not yes.overlaps(no)
-  for (name, box) in [("the circle", circle), ("A bow", yes), ("Only cloud", no)] {
+  for (name, box) in [
+    ("the circle", circle),
+    ("A bow", yes),
+    ("Only cloud", no),
+    ("Take back", back),
+  ] {
+    if name == "Take back" and width < 667 { continue }
     is_in_sight =
       0.0 <= box.x <= F64(width) - box.width and 0.0 <= box.y <= F64(height) - box.height
     expect (width, height, name, is_in_sight) == (width, height, name, true)
   }
 }
 
-test "a phone held sideways shows the circle and both buttons at every window" {
+test "a phone held sideways shows the circle and its buttons at every window" {
   set_time_limit(120s)
   (width, height) = each((844, 340), (667, 320))
   tab = open_tab("/")
@@ -165,7 +174,7 @@ test "a phone held sideways shows the circle and both buttons at every window" {
 
 // The widths are the least, those either side of where the styles change, and a wide one. A page
 // may still be scrolled from the briefing, so each view is tried at both ends of its scrolling.
-test "every view from 667 by 320 up shows the circle and both buttons, however it's scrolled" {
+test "every view from 667 by 320 up shows the circle and its buttons, however it's scrolled" {
   set_time_limit(300s)
   width = each(667, 832, 833, 1920)
   tab = at_first_window()
@@ -223,7 +232,7 @@ test "each of a color watch's windows names its color, and has only that color's
   for number, says_yes in said_yes {
     (bow, strength) = (rounds[number % 3].bow(), rounds[number % 3].strength())
     expect number > 3 or strength == 24
-    expect_no_color_hint(tab, storm, said_yes[..number], strength)
+    expect_no_color_hint(tab, storm, said_yes[..number], strength, is_on_offer: number > 0)
     expect_in_sight(tab, 667, 320)
 
     porthole = Porthole(storm, number)
@@ -268,4 +277,23 @@ test "the color's name is in sight on an upright phone that was scrolled to leav
   circle = tab.bounding_box(css(".pane"))
   reply(tab, false)
   expect tab.bounding_box(css(".pane")) == circle and tab.bounding_box(css("h2 strong")).y < 0.0
+}
+
+test "an answer is taken back by a tap in the lowest view, and the answers' buttons stay put" {
+  set_time_limit(120s)
+  (width, height) = each((667, 320), (667, 620), (360, 640), (1280, 800))
+  tab = open_blank_tab()
+  tab.add_touch_screen()
+  tab.visit("/")
+  tab.resize(width, height)
+  open_first_color_window(tab)
+  expect_in_sight(tab, width, height)
+  expect tab.bounding_box(css("h2 strong")).y >= 0.0
+  places = tab.bounding_boxes(css(".answers button"))
+  for (button, window) in [("A bow", 2), ("Take back", 1)] {
+    tab.tap(button)
+    wait(300ms)
+    expect progress(tab) == "Window {window} of 120"
+    expect tab.bounding_boxes(css(".answers button")) == places
+  }
 }

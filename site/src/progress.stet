@@ -143,6 +143,21 @@ pub fn Progress.answer(edit self, says_yes: Bool) {
   @can_take_back = true
 }
 
+// Removes the latest answer and nothing else, unless it stands. The one before it does.
+pub fn Progress.take_back(edit self) {
+  claim if old @can_take_back {
+    @said_yes == old @said_yes[..old @said_yes.size - 1]
+  } else {
+    self == old self
+  }
+
+  claim self == Progress { ..old self, said_yes: @said_yes, can_take_back: false }
+
+  if not @can_take_back { return }
+  _ = @said_yes.pop()
+  @can_take_back = false
+}
+
 // Makes the latest answer final. Returns true if that finished the watch.
 pub fn Progress.let_stand(edit self) -> Bool {
   claim result

@@ -50,13 +50,14 @@ fn reachable() -> Set<Progress> {
   while waiting.pop() is some(progress) {
     if reached.has(progress) { continue }
     reached.add(progress)
-    var next = List.filled(6, progress)
+    var next = List.filled(7, progress)
     next[0].go_on()
     next[1].go_back()
     next[2].move_mark(80)
     next[3].answer(true)
     next[4].choose_colors()
     _ = next[5].let_stand()
+    next[6].take_back()
     waiting.append(next)
   }
 

@@ -26,6 +26,7 @@ pub live kind = kept.current.kind
 pub live phase = kept.current.phase
 pub live marks = kept.current.marks()
 pub live said_yes = kept.current.said_yes
+pub live can_take_back = kept.current.can_take_back
 pub live is_all_answered = kept.current.is_all_answered()
 pub live strength = kept.current.strength()
 pub live is_unfinished = kept.current.is_begun() and @phase != :report
@@ -69,7 +70,7 @@ task paint_scene {
 // A page comes back by a reload, or else by Back, which can wake it after the watch has gone on.
 task come_back {
   loop {
-    if kept.current.can_take_back { let_stand() }
+    if @can_take_back { let_stand() }
     if @phase == :looking { open_window() }
     await Window.wait_for(["pageshow"])
     storm_left = @storm
@@ -122,6 +123,12 @@ pub fn answer(says_yes: Bool) {
   kept.change(it => it.answer(says_yes))
   open_window()
   if kept.current.is_paused() { pause() }
+}
+
+pub fn take_back() {
+  if not @can_take_back or give_up.running { return }
+  kept.change(it => it.take_back())
+  open_window()
 }
 
 action pause() {

@@ -304,3 +304,101 @@ test "the report and its line wait for the last answer to stand, which a reload 
   expect logged(tab) == ["No. 8", "No. 7"]
     and tab.count(css(".tile:is(.is-found, .is-imagined)")) == 1
 }
+
+test "a usual watch's answer is taken back, and its window comes back shut and just as it was" {
+  set_time_limit(200s)
+  tab = at_first_window()
+  number = storm_of(tab)
+  tab.press("backspace")
+  expect tab.count(css(".shut")) == 0
+  expect_no_hint(tab, number, [], 24)
+
+  tab.press("y")
+  wait(500ms)
+  tab.press("backspace")
+  wait(300ms)
+  tab.press("y")
+  expect tab.count(css(".shut")) == 1
+  wait(100ms)
+  expect tab.count(css(".shut")) == 0
+  expect_no_hint(tab, number, [], 24)
+  expect_drawn(tab, css(".pane"), Porthole(number, 0).pixels(Round(number).bow()), 100)
+
+  // The new answer is on offer for its own full time, and no longer.
+  tab.press("n")
+  wait(1150ms)
+  expect tab.is_enabled("Take back") and tab.is_visible("Window 2 of 40")
+  wait(100ms)
+  tab.press("backspace")
+  expect_no_hint(tab, number, Round.after(number, [false]).answers, 24)
+
+  for _ in 1..40 { reply(tab, false) }
+  expect tab.has_text(css(".findings > :first-child"), "You followed it to 80°")
+  expect tab.has_text(css(".findings > :last-child"), "You followed it to 60°")
+}
+
+// Gives `replies` to a watch of storm 7. At each of the windows in `slips`, it first gives the
+// other answer and takes it back.
+fn play_with_slips(tab: BrowserTab, replies: [Bool], slips: [Int]) {
+  for number, says_yes in replies {
+    if slips.has(number + 1) {
+      tab.press(if says_yes { "n" } else { "y" })
+      wait(900ms)
+      tab.click("Take back")
+      expect tab.count(css(".shut")) == 1
+      wait(400ms)
+
+      color = if replies.size == 120 { turns.Kind.colors.hue_at(number) } else { none }
+      waiting = turns.round_of(7, color, replies[..number])
+      expect_drawn(tab, css(".pane"), Porthole(7, number).pixels(waiting.bow(), hue: color), 100)
+      if color is none {
+        expect_no_hint(tab, 7, waiting.answers, waiting.strength())
+      } else {
+        expect_no_color_hint(tab, 7, replies[..number], waiting.strength())
+      }
+    }
+
+    reply(tab, says_yes)
+  }
+}
+
+// The report's words, its charts' lines and the logbook's text.
+fn outcome_of(tab: BrowserTab) -> (Text, List<Text?>, Text?) {
+  lines = List.filled_by(
+    tab.count(css(".summary")),
+    i => tab.attribute(css(".summary:nth-of-type({i + 1}) polyline"), "points"),
+  )
+  (tab.screen(), lines, tab.stored(:local, "logbook"))
+}
+
+test "slips that were taken back leave no trace in a color watch's report or logbook" {
+  set_time_limit(600s)
+  replies = color_answers(7, [4, 3, 6])
+  tab = open_with(kept_colors("looking", []))
+  play_with_slips(tab, replies, [31, 62, 93, 120])
+  expect tab.texts(css(".figures > :nth-child(2) dd")) == ["65 of 100", "72 of 100", "55 of 100"]
+  expect tab.texts(css("tbody tr"))
+    == ["No. 8 You lose blue first Red 4.0, green 3.0, blue 6.0 – –", "No. 7 Sharp sight 3.2 1 66"]
+  slipped = outcome_of(tab)
+  tab.close()
+
+  steady = open_with(kept_colors("looking", replies[..119]), browser: "another")
+  reply(steady, replies[119])
+  expect outcome_of(steady) == slipped
+}
+
+test "slips that were taken back leave no trace in a usual watch's report or logbook" {
+  set_time_limit(400s)
+  var expected = Round(7)
+  while not expected.is_over() { expected.answer((expected.bow() else 0) >= 4) }
+  replies = expected.answers.map(given => given.outcome.said_yes)
+  tab = open_with(kept_text("looking", 0))
+  play_with_slips(tab, replies, [9, 10, 25, 40])
+  expect logged(tab) == ["No. 8", "No. 7"]
+  slipped = outcome_of(tab)
+  tab.close()
+
+  steady = open_with(kept_text("looking", 0), browser: "another")
+  play_with_slips(steady, replies, [])
+  expect outcome_of(steady) == slipped
+}
