@@ -21,7 +21,26 @@ fn main() {
   browser.wait_for(".eyepiece:not(.shut)")
   browser.click("A bow")
   check_back_shows(edit browser, storm, [true])
+
+  // This page is left during its last answer's pause, and wakes after another has ended the watch.
+  _ = browser.run("hurryTimers")
+  for _ in 1..39 { answer(edit browser) }
+  browser.wait_for(".eyepiece:not(.shut)")
+  _ = browser.run("holdTimers")
+  answer(edit browser)
+  browser.visit(query: "?again")
+  browser.wait_for(".report")
+  browser.back()
+  if browser.run("wasCached") != "true" { panic("the browser loaded the page afresh") }
+  _ = browser.run("releaseTimers")
+  browser.wait_for(".toolbar button:enabled")
+  if browser.run("logbookLines") != "1" { give_up("the watch isn't in the logbook just once") }
   browser.close()
+}
+
+fn answer(edit browser: Browser) {
+  browser.wait_for(".eyepiece:not(.shut)")
+  browser.click("A bow")
 }
 
 fn open_first_window(edit browser: Browser) {
@@ -36,6 +55,7 @@ fn check_back_shows(edit browser: Browser, storm: Int, said_yes: [Bool]) {
   browser.wait_for(".eyepiece:not(.shut)")
   if browser.run("wasCached") != "true" { panic("the browser loaded the page afresh") }
   if watcher.storm_of(edit browser) != storm { give_up("Back brought a watch that was given up") }
+  if browser.count(".take-back:enabled") > 0 { give_up("Back offers to take an answer back") }
   if browser.count(".answered") != said_yes.size { give_up("Back asks an answered window again") }
   pixels = Porthole(storm, said_yes.size).pixels(Round.after(storm, said_yes).bow())
   watcher.check_window(edit browser, "the window after Back", ".eyepiece .pane", pixels)

@@ -59,6 +59,7 @@
 
     hasOpened: () => `${hasOpened}`,
     wasCached: () => `${wasCached}`,
+    logbookLines: () => `${JSON.parse(localStorage.logbook).entries.length}`,
 
     waitFor: async selector => void (await find(selector)),
     label: async selector => labelOf(await find(selector)),

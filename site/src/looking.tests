@@ -296,4 +296,9 @@ test "an answer is taken back by a tap in the lowest view, and the answers' butt
     expect progress(tab) == "Window {window} of 120"
     expect tab.bounding_boxes(css(".answers button")) == places
   }
+
+  // The keys still answer, though the button that had the focus has been disabled.
+  wait(100ms)
+  tab.press("y")
+  expect progress(tab) == "Window 2 of 120"
 }

@@ -402,3 +402,112 @@ test "slips that were taken back leave no trace in a usual watch's report or log
   play_with_slips(steady, replies, [])
   expect outcome_of(steady) == slipped
 }
+
+const ten_answers: List<Bool> = [true, false, false, true, true, false, true, false, true, true]
+
+// Gives a color watch of storm 7 the first `count` of those, and doesn't wait after the last.
+fn just_after(count: Int) -> BrowserTab {
+  tab = open_with(kept_colors("looking", []))
+  for says_yes in ten_answers[..count - 1] { reply(tab, says_yes) }
+  tab.press(if ten_answers[count - 1] { "y" } else { "n" })
+  tab
+}
+
+// Expects the next window to be waiting, with just the first `count` of those answers behind it.
+fn expect_answered(tab: BrowserTab, count: Int, is_on_offer: Bool = false) {
+  waiting = turns.round_of(7, turns.Kind.colors.hue_at(count), ten_answers[..count])
+  expect_no_color_hint(tab, 7, ten_answers[..count], waiting.strength(), is_on_offer: is_on_offer)
+}
+
+test "taking back goes back one answer and no further, and the new one can be taken back too" {
+  set_time_limit(120s)
+  tab = just_after(10)
+  for _ in 0..2 { tab.press("backspace") }
+  expect_answered(tab, 9)
+
+  wait(400ms)
+  reply(tab, false)
+  wait(1m)
+  expect tab.is_visible("Window 11 of 120")
+  for _ in 0..2 { tab.press("backspace") }
+  expect_answered(tab, 9)
+}
+
+test "after a reload, an answer that was taken back stays so, and one that wasn't stands" {
+  set_time_limit(120s)
+  tab = just_after(10)
+  tab.click("Take back")
+  tab.reload()
+  expect_answered(tab, 9)
+
+  wait(400ms)
+  tab.press("y")
+  tab.reload()
+  tab.press("backspace")
+  expect_answered(tab, 10)
+}
+
+test "a reload in a usual watch's pause lets the answer stand, and the ladder move" {
+  set_time_limit(120s)
+  var expected = Round(7)
+  tab = open_with(kept_text("looking", 0))
+  while expected.strength() == 24 {
+    says_yes = expected.bow() is not none
+    expected.answer(says_yes)
+    tab.press(if says_yes { "y" } else { "n" })
+    tab.reload()
+    tab.press("backspace")
+    expect_no_hint(tab, 7, expected.answers, expected.strength())
+    wait(400ms)
+  }
+}
+
+test "Backspace takes nothing back if it's held or has Ctrl, Alt or Meta, or while giving up is asked" {
+  set_time_limit(120s)
+  tab = just_after(4)
+  wait(400ms)
+  tab.key_down("backspace")
+  for says_yes in ten_answers[3..5] {
+    wait(400ms)
+    tab.press(if says_yes { "y" } else { "n" })
+    tab.key_repeat("backspace")
+  }
+
+  tab.key_up("backspace")
+  for key in ["ctrl", "alt", "meta"] { tab.press("{key}+backspace") }
+  tab.click("Give up this watch")
+  tab.press("backspace")
+  tab.click("Keep watching")
+  expect_answered(tab, 5, is_on_offer: true)
+
+  tab.press("backspace")
+  expect_answered(tab, 4)
+}
+
+test "a last answer that's taken back finishes nothing, however long its window then waits" {
+  set_time_limit(200s)
+  tab = open_with(each(at_last_window))
+  asked = tab.screen()
+  tab.press("y")
+  wait(1s)
+  tab.press("backspace")
+  wait(1m)
+  expect tab.screen() == asked
+  tab.reload()
+  expect tab.screen() == asked and tab.stored(:local, "logbook") == earlier
+
+  wait(400ms)
+  reply(tab, false)
+  tab.press("backspace")
+  expect logged(tab) == ["No. 8", "No. 7"]
+}
+
+test "a pause that's left over from an answer that was taken back doesn't cut the next offer short" {
+  tab = open_with(kept_text("looking", 39))
+  tab.press("y")
+  tab.press("backspace")
+  wait(400ms)
+  tab.press("n")
+  wait(1150ms)
+  expect tab.is_enabled("Take back") and tab.stored(:local, "logbook") == earlier
+}
