@@ -21,13 +21,15 @@ pub view Briefing() {
         <h2>"Now for the windows"</h2>
         <p>
           "You'll look through {window_count} of them, and half are empty. The bow's place and slant vary. "
-          "It gets fainter as you answer well, until you can't be sure. Say yes only if you see it."
+          "It gets fainter as you answer well, until you can't be sure. Say yes only if you see it. "
+          "If your finger slips, press “Take back” or Backspace before the next window opens."
         </p>
       } else {
         <h2>"Which color do you lose first?"</h2>
         <p>
           "You'll look through {watch.kind.window_count} windows, for red, green and blue in turn, and half are empty. "
-          "Each color gets fainter as you answer it well, until you can't be sure. Say yes only if you see it."
+          "Each color gets fainter as you answer it well, until you can't be sure. Say yes only if you see it. "
+          "If your finger slips, press “Take back” or Backspace to undo your latest answer."
         </p>
       }
     </hgroup>

@@ -302,3 +302,9 @@ test "an answer is taken back by a tap in the lowest view, and the answers' butt
   tab.press("y")
   expect progress(tab) == "Window 2 of 120"
 }
+
+test "both briefings tell how to take back an answer" {
+  tab = open_tab("/")
+  if each(false, true) { mark_bows(tab, 80, 60) } else { tab.click("Start a color watch") }
+  expect tab.has_text(css(".looking hgroup"), "press “Take back” or Backspace")
+}
