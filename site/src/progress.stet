@@ -120,11 +120,16 @@ pub fn Progress.is_all_answered(self) -> Bool { @said_yes.size == @kind.window_c
 // A watch waits for its latest answer to stand if what comes next would tell whether that was
 // right. The report would, and so would the strength of the same round's next bow.
 pub fn Progress.is_paused(self) -> Bool {
+  claim result == (@can_take_back and (@kind == :usual or @said_yes.size == 120))
+
   @can_take_back and (@kind == :usual or @is_all_answered())
 }
 
 // The strength on the ladder, which doesn't move while the watch is paused.
 pub fn Progress.strength(self) -> Strength {
+  claim @is_paused()
+    or result == turns.round_of(@storm, @kind.hue_at(@said_yes.size), @said_yes).strength()
+
   number = if @is_paused() { @said_yes.size - 1 } else { @said_yes.size }
   turns.round_of(@storm, @kind.hue_at(number), @said_yes[..number]).strength()
 }
@@ -172,6 +177,40 @@ pub fn Progress.let_stand(edit self) -> Bool {
   @can_take_back = false
   if is_last { @phase = :report }
   is_last
+}
+
+spec fn answered(progress: Progress, says_yes: Bool) -> Progress {
+  var next = progress
+  next.answer(says_yes)
+  next
+}
+
+spec fn taken_back(progress: Progress) -> Progress {
+  var next = progress
+  next.take_back()
+  next
+}
+
+// Once a slip has been taken back and answered afresh, the watch is as if it had never happened.
+pub proof fn slip_leaves_no_trace(progress: Progress, slip: Bool, says_yes: Bool) {
+  require progress.phase == :looking and not progress.is_paused()
+
+  claim answered(taken_back(answered(progress, slip)), says_yes) == answered(progress, says_yes)
+}
+
+// While an answer can be taken back, a yes and a no lead to the same ladder, to no report, and to
+// the same next window unless that's shut. So nobody can try one to learn which is right.
+pub proof fn offer_tells_nothing(progress: Progress) {
+  require progress.phase == :looking and not progress.is_paused()
+
+  spec yes = answered(progress, true)
+  spec no = answered(progress, false)
+  spec hue = progress.kind.hue_at(progress.said_yes.size + 1)
+  claim yes.strength() == no.strength()
+  claim yes.phase == :looking and no.phase == :looking
+  claim (yes.is_paused() and no.is_paused())
+    or turns.round_of(progress.storm, hue, yes.said_yes)
+      == turns.round_of(progress.storm, hue, no.said_yes)
 }
 
 // Nothing is kept until the watch has begun.
