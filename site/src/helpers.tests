@@ -174,3 +174,48 @@ pub fn expect_no_color_hint(
   expect tab.count(css(".answered")) == said_yes.size
   expect tab.count(css(".yes")) == said_yes.count(said => said)
 }
+
+// What's kept of a usual watch whose bows are marked at 80° and 60°.
+pub fn kept_usual(phase: Str, said_yes: [Bool], storm: Int = 7) -> Text {
+  json.fill(
+    `{"storm":?,"phase":?,"inner_mark":80,"outer_mark":60,"said_yes":?}`,
+    storm,
+    phase,
+    said_yes,
+  )
+}
+
+// Takes up `kept` in a view of this size.
+pub fn open_in_view(kept: Str?, width: Int, height: Int, has_touch: Bool = true) -> BrowserTab {
+  tab = open_blank_tab()
+  if has_touch { tab.add_touch_screen() }
+  tab.resize(width, height)
+  tab.store(:tab, "watch", kept)
+  tab.visit("/")
+  wait(400ms)
+  tab
+}
+
+// A place in the view, in pixels from its top left corner.
+pub data Spot { x: F64, y: F64 }
+
+// `across` and `down` are shares of the target's width and height.
+pub fn spot_in(tab: BrowserTab, target: Str, across: F64 = 0.5, down: F64 = 0.5) -> Spot {
+  box = tab.bounding_box(target)
+  Spot { x: box.x + across * box.width, y: box.y + down * box.height }
+}
+
+// Presses whatever is at `spot` by now.
+pub fn press_at(tab: BrowserTab, spot: Spot, is_touch: Bool = true) {
+  top = css(if tab.count(css("dialog")) > 0 { "dialog" } else { "html" })
+  box = tab.bounding_box(top)
+  (x, y) = (spot.x - box.x, spot.y - box.y)
+  if is_touch {
+    tab.finger_down(top, x, y)
+    tab.finger_up()
+  } else {
+    tab.point_at(top, x, y)
+    tab.pointer_down()
+    tab.pointer_up()
+  }
+}

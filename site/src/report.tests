@@ -2,7 +2,7 @@ import test_tabs { BrowserTab, css, wait }
 import ./arcs
 import ./helpers {
   at_color_report, at_first_window, color_answers, color_in, color_on_page, open_first_window, play,
-  play_well, storm_of,
+  play_well, storm_of, kept_usual, open_in_view, press_at, spot_in,
 }
 import ./panorama
 import ./round { Round }
@@ -234,4 +234,36 @@ test "a color watch's report fits a phone, even with its longest headline" {
   tab.resize(360, 640)
   expect tab.texts(css(".verdict")) == ["The colors can't be compared"]
   expect not tab.overflows_horizontally(css("html"))
+}
+
+// Expects storm 7's report to be there, once any question has been declined.
+fn expect_report_kept(tab: BrowserTab) {
+  tab.press("escape")
+  expect storm_of(tab) == 7 and tab.count(css(".verdict")) == 1 and tab.count(css("dialog")) == 0
+}
+
+test "a late tap on \"Take back\" leaves the report" {
+  set_time_limit(120s)
+  tab = open_in_view(kept_usual("looking", [false; 39]), 360, 640)
+  corner = spot_in(tab, "Take back", across: 0.95, down: 0.95)
+  tab.tap("Only cloud")
+  wait(1700ms)
+  press_at(tab, corner)
+  expect_report_kept(tab)
+}
+
+test "a slow second press on a close-up's \"Close\" leaves the report" {
+  set_time_limit(120s)
+  is_touch = each(true, false)
+  tab = open_in_view(kept_usual("report", [false; 40]), 390, 664)
+  tab.tap(css("li:first-child > .tile"))
+  wait(1s)
+  tab.scroll_by(css("dialog"), 0.0, 2000.0)
+  foot = spot_in(tab, "Close", across: 0.8, down: 0.95)
+  for _ in 0..2 {
+    press_at(tab, foot, is_touch: is_touch)
+    wait(450ms)
+  }
+
+  expect_report_kept(tab)
 }
