@@ -15,6 +15,9 @@ import ./weather { Weather }
 claim never uses logbook.record except [watch.let_stand]
 claim never uses Storage.set except [kept.change, logbook.record]
 
+// A report, or a watch that has begun, gives way to another storm only once the watcher has agreed.
+claim before watch.start_over() { dialog.confirm returned true }
+
 table Part  | label: Str {
   following | "Follow"
   looking   | "Look"

@@ -93,6 +93,7 @@ pub fn Progress.choose_colors(edit self) {
 // Goes to the next screen, as far as the first window. A bow has to be marked before it's left.
 pub fn Progress.go_on(edit self) {
   claim self == Progress { ..old self, phase: @phase }
+  claim if old @phase == :report { self == old self }
 
   @phase = match @phase {
     :welcome => :following(:inner)
@@ -106,6 +107,7 @@ pub fn Progress.go_on(edit self) {
 pub fn Progress.go_back(edit self) {
   claim self == Progress { ..old self, phase: @phase, kind: @kind }
   claim @kind == old @kind or @phase == :welcome
+  claim if old @phase == :report { self == old self }
 
   match (@kind, @phase) {
     (:usual, :following(:outer)) => @phase = :following(:inner)
