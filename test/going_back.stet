@@ -35,6 +35,15 @@ fn main() {
   _ = browser.run("releaseTimers")
   browser.wait_for(".toolbar button:enabled")
   if browser.run("logbookLines") != "1" { give_up("the watch isn't in the logbook just once") }
+
+  // This page is left while it asks about its report, and wakes in another watch.
+  browser.click("Another storm")
+  browser.visit(query: "?again")
+  browser.click("Another storm")
+  browser.click("Start another storm")
+  open_first_window(edit browser)
+  check_back_shows(edit browser, watcher.storm_of(edit browser), [])
+  if browser.count("dialog") > 0 { give_up("Back asks about a report that has gone") }
   browser.close()
 }
 

@@ -1,5 +1,7 @@
 import test_tabs { css, open_tab, wait }
-import ./helpers { at_first_window, expect_drawn, mark_bows, open_first_window, reply, storm_of }
+import ./helpers {
+  at_first_window, expect_drawn, mark_bows, open_first_window, reply, start_another_storm, storm_of,
+}
 import ./panorama
 
 with test_tabs
@@ -64,7 +66,7 @@ test "giving up is offered, and leaving is questioned, from the first mark until
         for _ in 0..39 { reply(tab, false) }
       }
       :report => reply(tab, false)
-      :next_storm => tab.click("Another storm")
+      :next_storm => start_another_storm(tab)
     }
   }
 

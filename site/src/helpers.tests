@@ -41,6 +41,11 @@ pub fn reply(tab: BrowserTab, says_yes: Bool) {
   })
 }
 
+pub fn start_another_storm(tab: BrowserTab) {
+  tab.click("Another storm")
+  tab.click("Start another storm")
+}
+
 pub fn color_on_page(tab: BrowserTab, target: Str, x: Int, y: Int) -> List<Int> {
   color = tab.color_at(target, F64(x) + 0.5, F64(y) + 0.5)
   [color.r, color.g, color.b]

@@ -45,8 +45,8 @@ pub view Report(result: Result) {
           value={edit @boost}
         />
       </label>
-      // A double tap on the last window would land here, and throw the report away.
-      <button class="primary" disabled={watch.is_shut} on.click={watch.start_over()}>
+      // A late tap that was meant for the last window would land here.
+      <button class="primary" disabled={watch.is_shut} on.click={watch.leave_report()}>
         <Icon name={icons.cloud_rain}/>"Another storm"
       </button>
     </footer>

@@ -2,7 +2,8 @@ import test_tabs { BrowserTab, css, wait }
 import ./arcs
 import ./helpers {
   at_color_report, at_first_window, color_answers, color_in, color_on_page, open_first_window, play,
-  play_well, storm_of, kept_usual, open_in_view, press_at, spot_in,
+  play_well, storm_of, kept_usual, open_in_view, press_at, spot_in, kept_colors, reply,
+  start_another_storm,
 }
 import ./panorama
 import ./round { Round }
@@ -127,7 +128,7 @@ test "saying yes to everything scores nothing, and another storm starts afresh" 
   expect figures(tab) == ["Not measured", "0 of 100", "20 of 20", "20 in 20 empty windows"]
   expect tab.count(css(".limit")) == 0
 
-  tab.click("Another storm")
+  start_another_storm(tab)
   expect storm_of(tab) != first_storm
   wait(100ms)
   corner = color_in(panorama.plain(storm_of(tab)).bytes, arcs.width, 1100, 50)
@@ -266,4 +267,31 @@ test "a slow second press on a close-up's \"Close\" leaves the report" {
   }
 
   expect_report_kept(tab)
+}
+
+test "\"Another storm\" asks first, and the report stays until that's accepted" {
+  set_time_limit(400s)
+  kept = each(kept_usual("looking", [false; 39]), kept_colors("looking", [false; 119]))
+  (width, height) = each((1280, 800), (360, 640))
+  tab = open_in_view(kept, width, height, has_touch: false)
+  reply(tab, false)
+  book = tab.stored(:local, "logbook") else panic("the watch wasn't entered")
+  expect book.split_text("number").list().size == 2
+
+  tab.double_click("Another storm")
+  expect tab.has_text(css("dialog"), "This report can't be opened again.")
+  tab.reload()
+  expect_report_kept(tab)
+
+  for key in ["escape", "enter"] {
+    tab.press_in("Another storm", "enter")
+    expect tab.is_focused("Keep the report")
+    tab.press(key)
+    expect tab.count(css("dialog")) == 0
+    expect_report_kept(tab)
+  }
+
+  start_another_storm(tab)
+  expect tab.is_visible("Where does a rainbow end?") and storm_of(tab) != 7
+  expect tab.stored(:local, "logbook") == book
 }

@@ -75,6 +75,7 @@ task come_back {
     await Window.wait_for(["pageshow"])
     storm_left = @storm
     give_up.stop()
+    leave_report.stop()
     kept.catch_up()
     if @storm != storm_left { @scene = none }
   }
@@ -103,6 +104,20 @@ pub action give_up() {
     detail: "Your {lost} will be lost, and nothing will go in your logbook.",
     accept: "Give up",
     decline: "Keep watching",
+    is_destructive: true,
+  )
+
+  if is_sure { start_over() }
+}
+
+pub action leave_report() {
+  skip if running
+
+  is_sure = await dialog.confirm(
+    "Start another storm?",
+    detail: "This report can't be opened again.",
+    accept: "Start another storm",
+    decline: "Keep the report",
     is_destructive: true,
   )
 

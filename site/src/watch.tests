@@ -2,7 +2,8 @@ import json
 import test_tabs { BrowserTab, css, open_blank_tab, open_tab, wait }
 import ./helpers {
   at_first_window, color_answers, expect_no_color_hint, kept_colors, open_first_color_window,
-  expect_drawn, expect_no_hint, mark_bows, open_first_window, play_well, reply, storm_of,
+  expect_drawn, expect_no_hint, mark_bows, open_first_window, play_well, reply, start_another_storm,
+  storm_of,
 }
 import ./round { Round }
 
@@ -108,7 +109,7 @@ test "a report comes back until another storm is asked for, and is entered in th
     expect tab.screen() == report
   }
 
-  tab.click("Another storm")
+  start_another_storm(tab)
   tab.reload()
   expect tab.is_visible(opening)
   mark_bows(tab, 80, 60)
@@ -257,7 +258,7 @@ test "an older page's watch and logbook go on, and only a finished color watch a
   older: List<Text> = ["No. 8 Too cautious to tell – 0 0", "No. 7 Sharp sight 3.2 1 66"]
   expect tab.texts(css("tbody tr")) == older
 
-  tab.click("Another storm")
+  start_another_storm(tab)
   open_first_color_window(tab)
   for _ in 0..49 { reply(tab, true) }
   expect tab.is_visible("Window 50 of 120")
