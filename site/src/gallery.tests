@@ -1,6 +1,7 @@
 import test_tabs { BrowserTab, css, role, wait }
 import ./helpers {
   at_color_report, at_first_window, color_answers, color_in, color_on_page, play_well, storm_of,
+  expect_words_in_sight, kept_usual, open_in_view,
 }
 
 with test_tabs
@@ -118,4 +119,12 @@ test "a color watch's 120 windows are grouped by color, and each bow is boosted 
       tab.click("Close")
     }
   }
+}
+
+test "on an upright phone, a close-up opens at its words" {
+  set_time_limit(120s)
+  tab = open_in_view(kept_usual("report", [false; 40]), 390, 664)
+  tab.tap(css("li:first-child > .tile"))
+  wait(1s)
+  expect_words_in_sight(tab, "dialog", 664)
 }

@@ -224,3 +224,13 @@ pub fn press_at(tab: BrowserTab, spot: Spot, is_touch: Bool = true) {
     tab.pointer_up()
   }
 }
+
+// Expects the heading in `part`, and the first line under it, to be inside both `part` and a view
+// of this height.
+pub fn expect_words_in_sight(tab: BrowserTab, part: Str, height: Int) {
+  line_height = 26.0
+  frame = tab.bounding_box(css(part))
+  expect tab.bounding_box(css("{part} h2")).y >= max(frame.y, 0.0)
+  expect tab.bounding_box(css("{part} h2 + p")).y + line_height
+    <= min(frame.y + frame.height, F64(height))
+}

@@ -1,7 +1,8 @@
 import test_tabs { BrowserTab, css, open_blank_tab, open_tab, role, wait }
 import ./helpers {
   at_first_window, color_answers, expect_no_color_hint, open_first_color_window, color_in,
-  color_on_page, expect_drawn, mark_bows, open_first_window, reply, storm_of,
+  color_on_page, expect_drawn, mark_bows, open_first_window, reply, storm_of, expect_words_in_sight,
+  open_in_view,
 }
 import ./porthole { side }
 import ./turns
@@ -307,4 +308,16 @@ test "both briefings tell how to take back an answer" {
   tab = open_tab("/")
   if each(false, true) { mark_bows(tab, 80, 60) } else { tab.click("Start a color watch") }
   expect tab.has_text(css(".looking hgroup"), "press “Take back” or Backspace")
+}
+
+test "on a phone held sideways, a usual watch's briefing opens at its words" {
+  tab = open_in_view(none, 844, 390)
+  mark_bows(tab, 80, 60)
+  expect_words_in_sight(tab, "main", 390)
+}
+
+test "on a phone held sideways, a color watch's briefing opens at its words" {
+  tab = open_in_view(none, 667, 320)
+  tab.click("Start a color watch")
+  expect_words_in_sight(tab, "main", 320)
 }
