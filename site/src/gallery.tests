@@ -1,7 +1,7 @@
 import test_tabs { BrowserTab, css, role, wait }
 import ./helpers {
   at_color_report, at_first_window, color_answers, color_in, color_on_page, play_well, storm_of,
-  expect_words_in_sight, kept_usual, open_in_view,
+  expect_words_in_sight, kept_usual, open_in_view, kept_colors, views,
 }
 
 with test_tabs
@@ -127,4 +127,23 @@ test "on an upright phone, a close-up opens at its words" {
   tab.tap(css("li:first-child > .tile"))
   wait(1s)
   expect_words_in_sight(tab, "dialog", 664)
+}
+
+test "in every view a close-up opens at its words, and closing it leaves the report where it was" {
+  set_time_limit(400s)
+  (kept, last) =
+    each((kept_usual("report", [false; 40]), 40), (kept_colors("report", [false; 120]), 120))
+  tab = open_in_view(kept, 1280, 800)
+  for (width, height) in views {
+    tab.resize(width, height)
+    for (number, way_out) in [(1, "Close"), (last / 2, "escape"), (last, "enter")] {
+      tile = css(".tile[aria-label^='Window {number}:']")
+      tab.hover(tile)
+      before = tab.bounding_box(css(".report"))
+      tab.click(tile)
+      expect_words_in_sight(tab, "dialog", height)
+      if way_out == "Close" { tab.click(way_out) } else { tab.press(way_out) }
+      expect tab.count(css("dialog")) == 0 and tab.bounding_box(css(".report")) == before
+    }
+  }
 }

@@ -234,3 +234,9 @@ pub fn expect_words_in_sight(tab: BrowserTab, part: Str, height: Int) {
   expect tab.bounding_box(css("{part} h2 + p")).y + line_height
     <= min(frame.y + frame.height, F64(height))
 }
+
+// The least views, some phones, those either side of where the styles change, and two desktops.
+pub const views: List<(Int, Int)> = [
+  (667, 320), (360, 640), (844, 390), (390, 664), (412, 780), (832, 619), (833, 620), (1920, 320),
+  (960, 700), (1280, 800),
+]

@@ -2,7 +2,7 @@ import test_tabs { BrowserTab, css, open_blank_tab, open_tab, role, wait }
 import ./helpers {
   at_first_window, color_answers, expect_no_color_hint, open_first_color_window, color_in,
   color_on_page, expect_drawn, mark_bows, open_first_window, reply, storm_of, expect_words_in_sight,
-  open_in_view,
+  open_in_view, views,
 }
 import ./porthole { side }
 import ./turns
@@ -320,4 +320,25 @@ test "on a phone held sideways, a color watch's briefing opens at its words" {
   tab = open_in_view(none, 667, 320)
   tab.click("Start a color watch")
   expect_words_in_sight(tab, "main", 320)
+}
+
+test "in every view a briefing opens at its words, however the page was scrolled, and Enter goes on" {
+  set_time_limit(400s)
+  ((width, height), kind) = (each(views), each(turns.Kind.all))
+  tab = open_in_view(none, width, height)
+  if kind == :usual {
+    mark_bows(tab, 80, 60)
+    expect_words_in_sight(tab, "main", height)
+    tab.reload()
+    expect_words_in_sight(tab, "main", height)
+    tab.click("Back")
+    wait(1s)
+  }
+
+  tab.scroll_by(css("main h2"), 0.0, 1000.0)
+  tab.click(if kind == :usual { "It ends here" } else { "Start a color watch" })
+  expect_words_in_sight(tab, "main", height)
+  tab.press("enter")
+  expect progress(tab) == "Window 1 of {kind.window_count}"
+  expect_in_sight(tab, width, height)
 }
