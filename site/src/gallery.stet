@@ -78,7 +78,10 @@ fn gather(storm: Int, number: Int, hue: Hue?, answer: Answer) -> Evidence {
 }
 
 view CloseUp(number: Int, hue: Hue?, answer: Answer, evidence: Evidence, on.close) {
-  <Dialog class="close-up" aria-label="Window {number + 1}" on.close={on.close()}>
+  // The focus starts on "Close", and the browser scrolls down to it.
+  task open_at_top { Window.scroll("close-up", 0, 0) }
+
+  <Dialog id="close-up" class="close-up" aria-label="Window {number + 1}" on.close={on.close()}>
     <hgroup>
       <h2>
         "Window {number + 1}" if hue is some(only) { ", for {only.name}" }

@@ -15,6 +15,9 @@ const commands: List<Command<Bool>> = [
 ]
 
 pub view Briefing() {
+  // The focus starts on the last button, for Enter's sake, and the browser scrolls down to it.
+  task open_at_top { Window.scroll("html", 0, 0) }
+
   <section class="looking">
     <hgroup>
       if watch.kind == :usual {
