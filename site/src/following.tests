@@ -1,5 +1,8 @@
-import test_tabs { BrowserTab, css, open_tab }
-import ./helpers { mark_bows, open_first_window, play_well }
+import test_tabs { BrowserTab, css, open_tab, wait }
+import ./helpers {
+  mark_bows, open_first_window, play_well, kept_usual, open_in_view, press_at, spot_in,
+}
+import ./progress { Progress }
 
 with test_tabs
 
@@ -152,4 +155,42 @@ test "every view from 667 by 320 up shows the sky and its controls, however it's
       }
     }
   }
+}
+
+// The marks that a reload would bring back.
+fn kept_marks(tab: BrowserTab) -> List<Degrees> {
+  Progress.from_kept(tab.stored(:tab, "watch"))?.marks().values() else []
+}
+
+test "a double press on the briefing's \"Back\" or on \"Keep watching\" leaves both marks" {
+  set_time_limit(200s)
+  (wide, high, is_touch) = each((1280, 800, false), (844, 390, true), (412, 780, true))
+  tab = open_in_view(kept_usual("briefing", []), wide, high, has_touch: is_touch)
+  for button in ["Back", "Keep watching"] {
+    if button == "Keep watching" { tab.click("Give up this watch") }
+    wait(1s)
+    tab.hover(button)
+    spot = spot_in(tab, button)
+    for _ in 0..2 {
+      press_at(tab, spot, is_touch: is_touch)
+      wait(150ms)
+    }
+
+    expect tab.is_visible("Follow the outer bow") and kept_marks(tab) == [80, 60]
+    expect tab.value("Place on the outer bow") == "60"
+  }
+
+  tab.reload()
+  expect place(tab) == "60°" and kept_marks(tab) == [80, 60]
+}
+
+test "a second after a button, a press on the sky in its place moves the mark" {
+  tab = open_in_view(kept_usual("briefing", []), 1280, 800)
+  (spot, is_touch) = (spot_in(tab, "Back", down: 0.1), each(false, true))
+  for _ in 0..2 {
+    press_at(tab, spot, is_touch: is_touch)
+    wait(1s)
+  }
+
+  expect tab.is_visible("Follow the outer bow") and place(tab) != "60°"
 }
