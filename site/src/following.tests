@@ -1,6 +1,6 @@
-import test_tabs { BrowserTab, css, open_tab, wait }
+import test_tabs { BoundingBox, BrowserTab, css, open_tab, wait }
 import ./helpers {
-  mark_bows, open_first_window, play_well, kept_usual, open_in_view, press_at, spot_in,
+  mark_bows, open_first_window, play_well, kept_usual, open_in_view, press_at, spot_in, Spot, views,
 }
 import ./progress { Progress }
 
@@ -193,4 +193,70 @@ test "a second after a button, a press on the sky in its place moves the mark" {
   }
 
   expect tab.is_visible("Follow the outer bow") and place(tab) != "60°"
+}
+
+type Screen = opening | inner_bow | outer_bow | giving_up | briefing
+
+// Shows a screen afresh, with both bows marked unless it's the opening one.
+fn show(tab: BrowserTab, screen: Screen) {
+  marked = kept_usual("briefing", [])
+  tab.store(:tab, "watch", match screen {
+    :opening => ""
+    :inner_bow => marked.replace(`"briefing"`, `{"following":"inner"}`)
+    :outer_bow | :giving_up => marked.replace(`"briefing"`, `{"following":"outer"}`)
+    :briefing => marked
+  })
+
+  tab.reload()
+  if screen == :giving_up { tab.click("Give up this watch") }
+  wait(1s)
+  expect screen == :opening or kept_marks(tab) == [80, 60]
+}
+
+// Presses a button, and gives a spot on each control that has come up where that was.
+fn press_and_uncover(tab: BrowserTab, button: Str, is_touch: Bool) -> List<Spot> {
+  tab.hover(button)
+  was = tab.bounding_box(button)
+  press_at(tab, spot_in(tab, button), is_touch: is_touch)
+  controls = if tab.count(css("dialog")) > 0 { "dialog button" } else { "button, input, .markers" }
+  tab.bounding_boxes(css(controls))
+    .filter(box => box.overlaps(was))
+    .map(box => middle_of_both(box, was))
+}
+
+fn middle_of_both(a: BoundingBox, b: BoundingBox) -> Spot {
+  Spot {
+    x: (max(a.x, b.x) + min(a.x + a.width, b.x + b.width)) / 2.0,
+    y: (max(a.y, b.y) + min(a.y + a.height, b.y + b.height)) / 2.0,
+  }
+}
+
+test "a second press anywhere on any button leaves the marks as the first did, in every view" {
+  set_time_limit(600s)
+  (wide, high) = each(views)
+  is_touch = wide < 900
+  tab = open_in_view(none, wide, high, has_touch: is_touch)
+  tab.set_frame_rate(4)
+  var harmful = List<Text>(), tried = 0
+  for screen in Screen.all {
+    show(tab, screen)
+    for button in tab.texts(css(if screen == :giving_up { "dialog button" } else { "button" })) {
+      // Each turn tries the next of the controls that this button uncovers.
+      var turn = 0
+      loop {
+        show(tab, screen)
+        spots = press_and_uncover(tab, button, is_touch)
+        spot = spots.get(turn) else break
+        marks = kept_marks(tab)
+        wait(300ms)
+        press_at(tab, spot, is_touch: is_touch, held: 300ms)
+        if kept_marks(tab) != marks { harmful.push("{screen.name}: {button}") }
+        tried += 1
+        turn += 1
+        if turn == spots.size { break }
+      }
+    }
+  }
+
+  expect harmful == [] and tried > 0
 }

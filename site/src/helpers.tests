@@ -211,16 +211,18 @@ pub fn spot_in(tab: BrowserTab, target: Str, across: F64 = 0.5, down: F64 = 0.5)
 }
 
 // Presses whatever is at `spot` by now.
-pub fn press_at(tab: BrowserTab, spot: Spot, is_touch: Bool = true) {
+pub fn press_at(tab: BrowserTab, spot: Spot, is_touch: Bool = true, held: Duration = 0s) {
   top = css(if tab.count(css("dialog")) > 0 { "dialog" } else { "html" })
   box = tab.bounding_box(top)
   (x, y) = (spot.x - box.x, spot.y - box.y)
   if is_touch {
     tab.finger_down(top, x, y)
+    wait(held)
     tab.finger_up()
   } else {
     tab.point_at(top, x, y)
     tab.pointer_down()
+    wait(held)
     tab.pointer_up()
   }
 }
