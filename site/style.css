@@ -29,6 +29,7 @@ main button:not(.plain) { min-height: 2.75rem; padding-inline: 1.1rem }
 .parts li { margin: 0; color: var(--muted-foreground); font-size: 0.875rem }
 .parts [aria-current="step"] { color: var(--gold); font-weight: 600 }
 .give-up { display: flex; margin: 1rem auto 0; color: var(--muted-foreground) }
+.questions { display: contents }
 
 .panel {
   display: grid;

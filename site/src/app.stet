@@ -1,4 +1,5 @@
 // The page's frame, and which screen is in it.
+import browser
 import icons { Icon }
 import widgets/dialog
 import ./following
@@ -6,6 +7,7 @@ import ./kept
 import ./keys
 import ./logbook
 import ./looking
+import ./presses
 import ./report { Report }
 import ./stage { Stage }
 import ./watch
@@ -49,7 +51,7 @@ view Page() {
     }
   }
 
-  <div class="page" on.keydown={press(event)}>
+  <div class="page" on.mount={presses.follow(element)} on.keydown={press(event)}>
     <header class="masthead">
       <h1>"The Last of the Rainbow"</h1>
       <ol class="parts" aria-label="Progress">
@@ -74,7 +76,7 @@ view Page() {
         "Give up this watch"
       </button>
     }
-    <dialog.ConfirmDialog/>
+    <div class="questions" on.mount={presses.shield(element)}><dialog.ConfirmDialog/></div>
   </div>
 }
 

@@ -1,6 +1,8 @@
 // The first part of a watch, in which each bow is followed to the last place that it can be seen.
+import browser
 import icons { Icon }
 import ./arcs { Bow, Degrees, height, width }
+import ./presses
 import ./stage { Marker }
 import ./watch
 
@@ -17,6 +19,7 @@ pub view Markers(bow: Bow) {
     class="markers"
     viewBox="0 0 {width} {height}"
     aria-hidden="true"
+    on.mount={presses.shield(element)}
     on.pointerdown={
       @is_dragging = event.button == 0
       if @is_dragging { move_to(event) }
@@ -59,6 +62,7 @@ pub view Controls(bow: Bow) {
         min="0"
         max={arcs.span}
         value={@place}
+        on.mount={presses.shield(element)}
         on.input={watch.move_mark(value)}
       />
     </label>
@@ -66,7 +70,9 @@ pub view Controls(bow: Bow) {
       if bow == :outer {
         <button type="button" class="ghost" on.click={watch.go_back()}>"Back"</button>
       }
-      <button type="button" on.click={mark_unseen()}>"I can't see it"</button>
+      <button type="button" on.mount={presses.shield(element)} on.click={mark_unseen()}>
+        "I can't see it"
+      </button>
       <button class="primary" disabled={not watch.marks.has(bow)}>
         <Icon name={icons.flag}/>"It ends here"
       </button>
