@@ -122,3 +122,23 @@ test "a color is seldom named if the limits are equal, and usually if one is twi
   named = times_named(sight, 2.0)
   expect named[0] == if_twice and named[1] + named[2] == wrongly
 }
+
+test "getting all 120 windows right names no color, though one's shuffle gave it a higher limit" {
+  (storm, unlucky) = each((936, Hue.red), (2598, Hue.green), (3840, Hue.blue))
+  result = compare(storm, color_answers(storm, [1, 1, 1]))
+  for hue in Hue.all {
+    expect figures(result.of(hue))
+      == if hue == unlucky { (20, 83, :sharp) } else { (10, 100, :sharp) }
+  }
+
+  expect result.headline() == :none_clearly_first
+  expect result.explanation()
+    == "{unlucky.title} has the highest limit, but you missed none of the {unlucky.name} bows, so no color is named."
+}
+
+test "one missed bow is enough for a color to be named" {
+  result = compare(936, color_answers(936, [2, 1, 1]))
+  expect result.red.tally.found == 19
+  expect Hue.all.map(hue => result.of(hue).limit) == [20, 10, 10]
+  expect result.headline() == :lost_first(:red)
+}
