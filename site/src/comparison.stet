@@ -41,6 +41,11 @@ pub fn compare(storm: Size, said_yes: [Bool]) -> Comparison {
     }
   }
 
+  // Nor is anyone told that of a color unless they said no to one of its bows.
+  claim if result.headline() is :lost_first(named) {
+    turns.round_of(storm, named, said_yes).answers.any(answer => answer.outcome == :missed)
+  }
+
   Comparison {
     red: scoring.assess(turns.round_of(storm, :red, said_yes)),
     green: scoring.assess(turns.round_of(storm, :green, said_yes)),
