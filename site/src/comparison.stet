@@ -70,18 +70,25 @@ pub fn Comparison.headline(self) -> Headline {
   spec green = @green.limit else 240
   spec blue = @blue.limit else 240
   claim (result == :cannot_compare) == not is_comparable
-  claim (result == :lost_first(:red)) == (is_comparable and 10 * red >= 15 * max(green, blue))
-  claim (result == :lost_first(:green)) == (is_comparable and 10 * green >= 15 * max(red, blue))
-  claim (result == :lost_first(:blue)) == (is_comparable and 10 * blue >= 15 * max(red, green))
+  claim (result == :lost_first(:red))
+    == (is_comparable and 10 * red >= 15 * max(green, blue) and @red.tally.missed > 0)
+  claim (result == :lost_first(:green))
+    == (is_comparable and 10 * green >= 15 * max(red, blue) and @green.tally.missed > 0)
+  claim (result == :lost_first(:blue))
+    == (is_comparable and 10 * blue >= 15 * max(red, green) and @blue.tally.missed > 0)
 
   if Hue.all.any(hue => @is_obstacle(hue)) { return :cannot_compare }
   for hue in Hue.all {
-    if Hue.all.all(other => other == hue or 2 * @counted(hue) >= 3 * @counted(other)) {
-      return :lost_first(hue)
-    }
+    if @stands_out(hue) and @of(hue).tally.missed > 0 { return :lost_first(hue) }
   }
 
   :none_clearly_first
+}
+
+// Whether this color's limit is at least 1.5 times each of the others. A shuffle with few faint
+// bows can do that by itself, even if every one of them is found.
+fn Comparison.stands_out(self, hue: Hue) -> Bool {
+  Hue.all.all(other => other == hue or 2 * @counted(hue) >= 3 * @counted(other))
 }
 
 // Whether this color is a reason that the three can't be compared.
@@ -102,6 +109,10 @@ pub fn Comparison.explanation(self) -> Text {
     :lost_first(hue) if @of(hue).limit is none => "You found too few {hue.name} bows to measure, but reliably saw both other colors at a strength of 16 or less."
     :lost_first(hue) => "To see it reliably, you needed {hue.name} at least 1.5 times as strong as either other color."
     :none_clearly_first => {
+      if Hue.all.first_where(it => @stands_out(it)) is some(hue) {
+        return "{hue.title} has the highest limit, but you missed none of the {hue.name} bows, so no color is named."
+      }
+
       var text = "No limit is at least 1.5 times both of the others."
       for hue in Hue.all {
         if @of(hue).limit is none {

@@ -3,7 +3,7 @@ import ./scoring { Tally, Verdict }
 
 fn given(verdict: Verdict, limit: Limit? = none) -> Assessment {
   Assessment {
-    tally: Tally { found: 0, missed: 0, imagined: 0, dismissed: 0 },
+    tally: Tally { found: 0, missed: 20, imagined: 0, dismissed: 20 },
     limit,
     score: 0,
     verdict,
@@ -117,18 +117,22 @@ fn times_named(sight: F64, ratio: F64) -> [Int; 3] {
 test "a color is seldom named if the limits are equal, and usually if one is twice the others" {
   set_time_limit(120s)
   (sight, if_equal, if_twice, wrongly) =
-    each((2.0, 183, 706, 4), (4.0, 69, 806, 0), (8.0, 35, 827, 0))
+    each((2.0, 168, 704, 0), (4.0, 68, 806, 0), (8.0, 35, 827, 0))
   expect times_named(sight, 1.0).sum() == if_equal
   named = times_named(sight, 2.0)
   expect named[0] == if_twice and named[1] + named[2] == wrongly
 }
 
 test "getting all 120 windows right names no color, though one's shuffle gave it a higher limit" {
-  (storm, unlucky) = each((936, Hue.red), (2598, Hue.green), (3840, Hue.blue))
+  (storm, unlucky, limits, scores) = each(
+    (936, Hue.red, [20, 10, 10], [83, 100, 100]),
+    (2598, Hue.green, [10, 20, 10], [100, 83, 100]),
+    (3840, Hue.blue, [10, 11, 20], [100, 98, 83]),
+  )
+
   result = compare(storm, color_answers(storm, [1, 1, 1]))
-  for hue in Hue.all {
-    expect figures(result.of(hue))
-      == if hue == unlucky { (20, 83, :sharp) } else { (10, 100, :sharp) }
+  for i, hue in Hue.all {
+    expect figures(result.of(hue)) == (limits[i], scores[i], :sharp)
   }
 
   expect result.headline() == :none_clearly_first

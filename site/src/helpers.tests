@@ -138,9 +138,9 @@ pub fn open_first_color_window(tab: BrowserTab) {
   open_first_window(tab)
 }
 
-// What's kept of a color watch of storm 7.
-pub fn kept_colors(phase: Str, said_yes: [Bool]) -> Text {
-  json.fill(`{"storm":7,"phase":?,"said_yes":?,"kind":"colors"}`, phase, said_yes)
+// What's kept of a color watch.
+pub fn kept_colors(phase: Str, said_yes: [Bool], storm: Int = 7) -> Text {
+  json.fill(`{"storm":?,"phase":?,"said_yes":?,"kind":"colors"}`, storm, phase, said_yes)
 }
 
 // Takes up a color watch of storm 7 at its last window, and answers that.

@@ -120,7 +120,7 @@ view Method() {
     if watch.kind == :colors {
       <p>
         "Each color is measured by itself. One goes first if its limit is at least 1.5 times each of the others, "
-        "and one that's too cautious to tell counts as the strongest bow."
+        "unless you found every one of its bows. One that's too cautious to tell counts as the strongest bow."
       </p>
     }
     <p>

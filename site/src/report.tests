@@ -295,3 +295,23 @@ test "\"Another storm\" asks first, and the report stays until that's accepted" 
   expect tab.is_visible("Where does a rainbow end?") and storm_of(tab) != 7
   expect tab.stored(:local, "logbook") == book
 }
+
+test "a flawless color watch names no color in its report or its line, and an older line stays" {
+  set_time_limit(180s)
+  said_yes = color_answers(936, [1, 1, 1])
+  tab = open_in_view(kept_colors("looking", said_yes[..119], storm: 936), 1280, 800)
+  tab.store(
+    :local,
+    "logbook",
+    `{"entries":[{"number":1,"colors":{"headline":{"lost_first":"red"},"red":20,"green":10,"blue":10}}]}`,
+  )
+
+  reply(tab, said_yes[119])
+  expect headline(tab)
+    == "No color goes clearly first "
+      + "Red has the highest limit, but you missed none of the red bows, so no color is named. {caution}"
+  expect tab.texts(css("tbody tr")) == [
+    "No. 2 No color goes clearly first Red 2.0, green 1.0, blue 1.0 – –",
+    "No. 1 You lose red first Red 2.0, green 1.0, blue 1.0 – –",
+  ]
+}

@@ -40,6 +40,7 @@ pub fn assess(round: Round) -> Assessment {
   spec found = answers.count(answer => answer.outcome == :found)
   spec imagined = answers.count(answer => answer.outcome == :imagined)
   claim result.tally.found == found and result.tally.imagined == imagined
+  claim result.tally.missed == answers.count(answer => answer.outcome == :missed)
 
   // Saying yes to everything earns nothing, and is called what it is. Nor does always saying no.
   claim if answers.all(answer => answer.outcome.said_yes) {
