@@ -315,3 +315,34 @@ test "a flawless color watch names no color in its report or its line, and an ol
     "No. 1 You lose red first Red 2.0, green 1.0, blue 1.0 – –",
   ]
 }
+
+const told_apart =
+  "You told bows from cloud, but didn't see even the strongest reliably enough for a limit. "
+    + "Try a brighter screen or a darker room."
+
+test "a watcher who found 12 bows and imagined none is told why there's no limit" {
+  set_time_limit(120s)
+  said_yes = "nnyyyynnnnnnnnynnnnnyyyynnnnnnnynynnnynn".bytes.map(key => key == 'y')
+  tab = open_in_view(kept_usual("report", said_yes, storm: 638), 1280, 800)
+  expect figures(tab) == ["Not measured", "0 of 100", "12 of 20", "0 in 20 empty windows"]
+  expect verdict(tab) == "Too cautious to tell {told_apart}"
+}
+
+test "a watcher who found every other red bow is told why there's no limit for red" {
+  set_time_limit(180s)
+  var said_yes = color_answers(936, [1, 4, 4]), red_bows = 0
+  for number in 0..120 by 3 {
+    if not said_yes[number] { continue }
+    red_bows += 1
+    said_yes[number] = red_bows % 2 == 1
+  }
+
+  tab = open_in_view(kept_colors("report", said_yes, storm: 936), 1280, 800)
+  expect figures(tab)[..3] == ["Not measured", "0 of 100", "10 of 20"]
+  expect figures(tab)[4] == "4.0 parts in 255" and figures(tab)[8] == "4.0 parts in 255"
+  expect tab.texts(css(".summary hgroup"))[0] == "Red: Too cautious to tell {told_apart}"
+  expect headline(tab)
+    == "You lose red first "
+      + "You told red bows from cloud, but didn't see even the strongest reliably enough for a limit. "
+      + "You reliably saw both other colors at a strength of 16 or less. {caution}"
+}
