@@ -31,7 +31,7 @@ test "each verdict has its own explanation" {
   }
 }
 
-// What has to be so for the report to say each sentence. Advice is always allowed.
+// What has to be so for the report to say each sentence. Other advice is always allowed.
 fn is_true_of(result: Assessment, sentence: Str) -> Bool {
   (found, imagined) = (result.tally.found, result.tally.imagined)
   is_very_faint = result.limit is some(limit) and limit < 50
@@ -42,14 +42,15 @@ fn is_true_of(result: Assessment, sentence: Str) -> Bool {
     "You found very faint bows" => is_very_faint
     "Empty sky fooled you too, and that cost you some of your score" => imagined > 0
     "Empty sky fooled you only once, but you found too few bows to measure" =>
-      result.limit is none and imagined == 1
+      found - imagined < 7 and imagined == 1
     "You told bows from empty sky far better than guessing would" => found - imagined >= 7
     "You said yes to a third or more of the empty windows, so your yes tells little" =>
       3 * imagined >= 20
     "Empty sky didn't fool you, but you found too few bows to measure" =>
-      result.limit is none and imagined == 0
+      found - imagined < 7 and imagined == 0
     "Your answers show no strength at which you could reliably tell a bow from cloud" =>
       result.limit is none
+    "Next time, say yes to a faint one" => found - imagined < 7
     else =>
       ["Next time, ", "Try a ", "A darker room may "].any(start => sentence.starts_with(start))
   }
@@ -83,6 +84,27 @@ test "every sentence of an explanation is true, whatever was found and imagined"
 
   expect untrue == Set()
   expect verdicts.size == Verdict.all.size
+}
+
+test "a headline says that too few of a color's bows were found only if that's so" {
+  others = [assessment_with(20, 0), assessment_with(20, 20), assessment_with(0, 0)]
+  var untrue = Set<Text>(), is_tried = false
+  for found in 0..=20 {
+    for imagined in 0..=20 {
+      if found - imagined < 7 { continue }
+      red = assessment_with(found, imagined)
+      if red.verdict == :cautious { is_tried = true }
+      for green in others {
+        for sentence in Comparison { red, green, blue: others[0] }.explanation().split('.') {
+          if sentence.lower_ascii().contains("red ") and sentence.contains("too few") {
+            untrue.add(sentence.trim())
+          }
+        }
+      }
+    }
+  }
+
+  expect untrue == Set() and is_tried
 }
 
 test "a watcher who is never fooled but sees only strong bows is steady, and is told why" {
