@@ -67,7 +67,7 @@ view Summary(result: Assessment, hue: Hue?, children: view()) {
     <div class="stack">
       <hgroup>
         children()
-        <p>{meaning_of(result.verdict, result.tally.imagined)}</p>
+        <p>{meaning_of(result.verdict, result.tally.imagined, result.tally.beats_chance())}</p>
       </hgroup>
       <Figures result={result} color={hue?.name else "color"}/>
     </div>
@@ -75,14 +75,15 @@ view Summary(result: Assessment, hue: Hue?, children: view()) {
   </section>
 }
 
-table meaning_of(verdict: Verdict, imagined: Size) -> Str {
-  :sharp    | 0 => "You found very faint bows, and knew an empty sky when you saw one. That's seeing, and not wishing."
-  :sharp    | _ => "You found very faint bows. Empty sky fooled you too, and that cost you some of your score."
-  :steady   | _ => "You told bows from empty sky far better than guessing would. A darker room may take you further."
-  :eager    | _ => "You said yes to a third or more of the empty windows, so your yes tells little. Next time, wait until you see the curve."
-  :cautious | 0 => "Empty sky didn't fool you, but you found too few bows to measure. Next time, say yes to a faint one."
-  :cautious | _ => "Empty sky fooled you only once, but you found too few bows to measure. Next time, say yes to a faint one."
-  :unclear  | _ => "Your answers show no strength at which you could reliably tell a bow from cloud. Try a brighter screen, and take your time."
+table meaning_of(verdict: Verdict, imagined: Size, beats_chance: Bool) -> Str {
+  :sharp    | 0 | _     => "You found very faint bows, and knew an empty sky when you saw one. That's seeing, and not wishing."
+  :sharp    | _ | _     => "You found very faint bows. Empty sky fooled you too, and that cost you some of your score."
+  :steady   | _ | _     => "You told bows from empty sky far better than guessing would. A darker room may take you further."
+  :eager    | _ | _     => "You said yes to a third or more of the empty windows, so your yes tells little. Next time, wait until you see the curve."
+  :cautious | _ | true  => "You told bows from cloud, but didn't see even the strongest reliably enough for a limit. Try a brighter screen or a darker room."
+  :cautious | 0 | false => "Empty sky didn't fool you, but you found too few bows to measure. Next time, say yes to a faint one."
+  :cautious | _ | false => "Empty sky fooled you only once, but you found too few bows to measure. Next time, say yes to a faint one."
+  :unclear  | _ | _     => "Your answers show no strength at which you could reliably tell a bow from cloud. Try a brighter screen, and take your time."
 }
 
 view Figures(result: Assessment, color: Str) {

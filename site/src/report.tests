@@ -27,7 +27,7 @@ table wording(verdict: Verdict) -> Str {
 
 test "each verdict has its own explanation" {
   for given in Verdict.all {
-    expect "{given.title} {meaning_of(given, 0)}" == wording(given)
+    expect "{given.title} {meaning_of(given, 0, given is :sharp | :steady)}" == wording(given)
   }
 }
 
@@ -50,6 +50,8 @@ fn is_true_of(result: Assessment, sentence: Str) -> Bool {
       found - imagined < 7 and imagined == 0
     "Your answers show no strength at which you could reliably tell a bow from cloud" =>
       result.limit is none
+    "You told bows from cloud, but didn't see even the strongest reliably enough for a limit" =>
+      found - imagined >= 7 and result.limit is none
     "Next time, say yes to a faint one" => found - imagined < 7
     else =>
       ["Next time, ", "Try a ", "A darker room may "].any(start => sentence.starts_with(start))
@@ -74,7 +76,7 @@ test "every sentence of an explanation is true, whatever was found and imagined"
     for imagined in 0..=20 {
       result = assessment_with(found, imagined)
       verdicts.add(result.verdict)
-      for sentence in meaning_of(result.verdict, imagined).split('.') {
+      for sentence in meaning_of(result.verdict, imagined, result.tally.beats_chance()).split('.') {
         if not sentence.is_blank() and not is_true_of(result, sentence.trim()) {
           untrue.add(sentence.trim())
         }

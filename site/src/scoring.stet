@@ -31,6 +31,9 @@ pub table Verdict | title: Str {
 
 pub data Tally { found: Size, missed: Size, imagined: Size, dismissed: Size }
 
+// Whether enough bows were found to measure. A limit also takes a strength that was seen reliably.
+pub fn Tally.beats_chance(self) -> Bool { @found - @imagined >= lead_over_chance }
+
 // `limit` is the faintest bow that was reliably seen, or none if the answers show no such bow.
 pub data Assessment { tally: Tally, limit: Limit?, score: Score, verdict: Verdict }
 
@@ -83,7 +86,7 @@ pub fn assess(round: Round) -> Assessment {
   proof half_were_bows(round)
   proof tally_adds_up(round.answers)
   tally = tally_of(round.answers)
-  limit = if tally.found - tally.imagined >= lead_over_chance {
+  limit = if tally.beats_chance() {
     limit_of(round.answers)
   } else {
     none
