@@ -106,9 +106,8 @@ fn Comparison.counted(self, hue: Hue) -> Limit { @of(hue).limit else (10 * brigh
 pub fn Comparison.explanation(self) -> Text {
   match @headline() {
     :cannot_compare => Hue.all.filter(hue => @is_obstacle(hue)).map(hue => @reason(hue)).join(" ")
-    :lost_first(hue) if @of(hue).limit is none and @of(hue).tally.beats_chance() =>
-      "You told {hue.name} bows from cloud, but didn't see even the strongest reliably enough for a limit. "
-        + "You reliably saw both other colors at a strength of 16 or less."
+    :lost_first(hue) if @of(hue).limit is none and @of(hue).tally.beats_chance() => "You told {hue.name} bows from cloud, but didn't see even the strongest reliably enough for a limit. "
+      + "You reliably saw both other colors at a strength of 16 or less."
     :lost_first(hue) if @of(hue).limit is none => "You found too few {hue.name} bows to measure, but reliably saw both other colors at a strength of 16 or less."
     :lost_first(hue) => "To see it reliably, you needed {hue.name} at least 1.5 times as strong as either other color."
     :none_clearly_first => {

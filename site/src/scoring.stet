@@ -86,11 +86,7 @@ pub fn assess(round: Round) -> Assessment {
   proof half_were_bows(round)
   proof tally_adds_up(round.answers)
   tally = tally_of(round.answers)
-  limit = if tally.beats_chance() {
-    limit_of(round.answers)
-  } else {
-    none
-  }
+  limit = if tally.beats_chance() { limit_of(round.answers) } else { none }
 
   score = if limit is some(faintest) { score_of(faintest, tally.imagined) } else { 0 }
   Assessment { tally, limit, score, verdict: verdict_of(tally, limit, score) }
