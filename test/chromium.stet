@@ -129,6 +129,22 @@ pub fn Browser.key_down(edit self, key: Str, code: Str, is_repeat: Bool = false)
   _ = @call("Input.dispatchKeyEvent", event)
 }
 
+// Drags with the "left" or "right" button, level, from an element's middle to `distance` pixels
+// right of it.
+pub fn Browser.drag(edit self, selector: Str, button: Str, distance: F64) {
+  box = json.parse(@run("bringIntoView", [selector]))
+  x = box.at("x").float() + box.at("width").float() / 2.0
+  y = box.at("y").float() + box.at("height").float() / 2.0
+  for (step, at) in [
+    ("mousePressed", x),
+    ("mouseMoved", x + distance),
+    ("mouseReleased", x + distance),
+  ] {
+    event = json.fill(`{"type":?,"x":?,"y":?,"button":?,"clickCount":1}`, step, at, y, button)
+    _ = @call("Input.dispatchMouseEvent", event)
+  }
+}
+
 // What's on the screen where an element is, after every style and whatever lies over it.
 pub fn Browser.screenshot(edit self, selector: Str) -> Picture {
   clip = json.parse(@run("bringIntoView", [selector])).root().tree()

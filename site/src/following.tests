@@ -195,6 +195,20 @@ test "a second after a button, a press on the sky in its place moves the mark" {
   expect tab.is_visible("Follow the outer bow") and place(tab) != "60°"
 }
 
+test "just after a button, a click elsewhere on the sky or an arrow key still moves the mark" {
+  (is_click, moved_to) = each((true, 74), (false, 61))
+  tab = open_in_view(kept_usual("briefing", []), 1280, 800, has_touch: false)
+  tab.click("Back")
+  wait(200ms)
+  if is_click {
+    press_at(tab, spot_in(tab, sky, down: 0.05), is_touch: false)
+  } else {
+    tab.press("right")
+  }
+
+  expect place(tab) == "{moved_to}°" and kept_marks(tab) == [80, moved_to]
+}
+
 type Screen = opening | inner_bow | outer_bow | giving_up | briefing
 
 // Shows a screen afresh, with both bows marked unless it's the opening one.

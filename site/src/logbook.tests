@@ -1,7 +1,18 @@
-import test_tabs { css, open_blank_tab }
-import ./helpers { color_answers, mark_bows, open_first_window, play, play_well }
+import test_tabs { css, open_blank_tab, role }
+import ./helpers {
+  color_answers, kept_usual, mark_bows, open_first_window, open_in_view, play, play_well, reply,
+}
 
 const earlier = `{"entries":[{"number":7,"verdict":"sharp","limit":32,"score":66,"imagined":1}]}`
+
+test "the first watch is stored as No. 1, and its report shows no logbook" with test_tabs {
+  set_time_limit(120s)
+  tab = open_in_view(kept_usual("looking", [false; 39]), 1280, 800)
+  reply(tab, false)
+  expect tab.stored(:local, "logbook")
+    == `{"entries":[{"number":1,"verdict":"cautious","score":0,"imagined":0}]}`
+  expect tab.is_visible("Your windows") and not tab.screen().contains("Your logbook")
+}
 
 test "a finished watch is listed once, above the earlier ones, and is saved" with test_tabs {
   set_time_limit(120s)
@@ -30,6 +41,31 @@ test "a watch that another tab finishes meanwhile is kept, even if this tab neve
   tab.store(:local, "logbook", earlier, is_heard: false)
   _ = play_well(tab)
   expect tab.texts(css("tbody tr")) == ["No. 8 Sharp sight 4.0 1 61", "No. 7 Sharp sight 3.2 1 66"]
+}
+
+const of_both_kinds = `{"entries":[`
+  + `{"number":9,"verdict":"steady","limit":120,"score":37,"imagined":0},`
+  + `{"number":8,"colors":{"headline":{"lost_first":"blue"},"red":40,"green":30,"blue":60}},`
+  + `{"number":7,"verdict":"sharp","limit":32,"score":66,"imagined":1}]}`
+
+test "sorting by a figure puts a color watch last, and changes nothing that's stored"
+    with test_tabs {
+  set_time_limit(120s)
+  tab = open_in_view(kept_usual("report", [false; 40]), 1280, 800)
+  tab.store(:local, "logbook", of_both_kinds)
+  expect tab.is_visible("Your logbook")
+  for (column, order) in [
+    ("Faintest color", [7, 9, 8]),
+    ("Faintest color", [9, 7, 8]),
+    ("Score", [9, 7, 8]),
+    ("Score", [7, 9, 8]),
+  ] {
+    tab.click(role(:button, column))
+    expect tab.texts(css("tbody tr > :first-child")) == order.map(number => "No. {number}")
+  }
+
+  expect tab.is_visible("Verdict") and tab.count(role(:button, "Verdict")) == 0
+  expect tab.stored(:local, "logbook") == of_both_kinds
 }
 
 test "a full logbook drops its oldest entry" {

@@ -344,23 +344,48 @@ const told_apart =
   "You told bows from cloud, but didn't see even the strongest reliably enough for a limit. "
     + "Try a brighter screen or a darker room."
 
+// In storm 638, these find 12 bows and imagine none.
+const twelve_found: List<Bool> =
+  "nnyyyynnnnnnnnynnnnnyyyynnnnnnnynynnnynn".bytes.map(key => key == 'y')
+
 test "a watcher who found 12 bows and imagined none is told why there's no limit" {
   set_time_limit(120s)
-  said_yes = "nnyyyynnnnnnnnynnnnnyyyynnnnnnnynynnnynn".bytes.map(key => key == 'y')
-  tab = open_in_view(kept_usual("report", said_yes, storm: 638), 1280, 800)
+  tab = open_in_view(kept_usual("report", twelve_found, storm: 638), 1280, 800)
   expect figures(tab) == ["Not measured", "0 of 100", "12 of 20", "0 in 20 empty windows"]
   expect verdict(tab) == "Too cautious to tell {told_apart}"
 }
 
-test "a watcher who found every other red bow is told why there's no limit for red" {
-  set_time_limit(180s)
-  var said_yes = color_answers(936, [1, 4, 4]), red_bows = 0
+test "with no limit, the marks are set only against the real ends, and the legend has no limit" {
+  set_time_limit(120s)
+  kept = kept_usual("looking", twelve_found[..39], storm: 638).replace(":80,", ":148,")
+  tab = open_in_view(kept, 1280, 800)
+  reply(tab, twelve_found[39])
+  expect tab.texts(css(".findings p")) == [
+    "You followed it to 148°, but it had ended at 119°. The last 29° were plain cloud.",
+    "You followed it to 60°, where its strength was 4.5. It went on to 91°.",
+  ]
+  expect tab.texts(css(".legend li")) == ["Found", "Missed", "Imagined", "Empty"]
+
+  // Only a report that has just taken a window's place holds this button back.
+  tab.reload()
+  expect tab.is_enabled("Another storm")
+}
+
+// Storm 936's answers as `color_answers` gives them, but with a no to every second red bow.
+fn with_half_the_red_bows(faintest: [Int; 3]) -> List<Bool> {
+  var said_yes = color_answers(936, faintest), red_bows = 0
   for number in 0..120 by 3 {
     if not said_yes[number] { continue }
     red_bows += 1
     said_yes[number] = red_bows % 2 == 1
   }
 
+  said_yes
+}
+
+test "a watcher who found every other red bow is told why there's no limit for red" {
+  set_time_limit(180s)
+  said_yes = with_half_the_red_bows([1, 4, 4])
   tab = open_in_view(kept_colors("report", said_yes, storm: 936), 1280, 800)
   expect figures(tab)[..3] == ["Not measured", "0 of 100", "10 of 20"]
   expect figures(tab)[4] == "4.0 parts in 255" and figures(tab)[8] == "4.0 parts in 255"
@@ -369,4 +394,40 @@ test "a watcher who found every other red bow is told why there's no limit for r
     == "You lose red first "
       + "You told red bows from cloud, but didn't see even the strongest reliably enough for a limit. "
       + "You reliably saw both other colors at a strength of 16 or less. {caution}"
+}
+
+test "two colors that are too cautious to tell are each given their own reason" {
+  set_time_limit(180s)
+  said_yes = with_half_the_red_bows([1, 25, 1])
+  tab = open_in_view(kept_colors("report", said_yes, storm: 936), 1280, 800)
+  expect figures(tab)[2] == "10 of 20" and figures(tab)[6] == "0 of 20"
+  expect figures(tab)[8..10] == ["1.0 parts in 255", "100 of 100"]
+  expect headline(tab)
+    == "The colors can't be compared "
+      + "Red was “Too cautious to tell”, since you told its bows from cloud, "
+      + "but didn't see even the strongest reliably enough for a limit. "
+      + "Green was “Too cautious to tell”, since you found too few of its bows to measure. {caution}"
+}
+
+test "only a color report explains its colors, and only a usual one shows the wide sky" {
+  set_time_limit(180s)
+  (kept, is_usual, about_windows) = each(
+    (
+      kept_colors("report", with_half_the_red_bows([1, 25, 1]), storm: 936),
+      false,
+      "Each pixel's difference from the plain sky has been multiplied.",
+    ),
+    (
+      kept_usual("report", [false; 40]),
+      true,
+      "The same boost finds nothing at all in an empty window.",
+    ),
+  )
+
+  tab = open_in_view(kept, 1280, 800)
+  tab.click("How this was measured")
+  expect tab.has_text(css("details"), "Each color is measured by itself") == not is_usual
+  expect tab.is_visible("What was really there") == is_usual
+  introduction = tab.texts(css("section:has(.gallery) > hgroup")).join("")
+  expect introduction.starts_with("Your windows {about_windows}")
 }

@@ -175,6 +175,22 @@ test "a held Enter doesn't give a watch up, and the keys answer again once the q
   expect tab.is_visible("Window 13 of 40")
 }
 
+test "an answer comes to stand behind the question about giving up" {
+  tab = open_with(kept_text("looking", 4))
+  tab.press("y")
+  wait(300ms)
+  tab.click("Give up this watch")
+  expect tab.is_visible("Your marks and answers will be lost, and nothing will go in your logbook.")
+  wait(2s)
+  tab.click("Keep watching")
+  expect tab.is_visible("Window 6 of 40") and tab.count(css(".shut")) == 0
+  expect tab.is_disabled("Take back")
+
+  tab.press("backspace")
+  five = Round.after(7, [false, false, false, false, true])
+  expect_no_hint(tab, 7, five.answers, five.strength())
+}
+
 // A browser duplicates a tab by copying what it has kept.
 fn duplicate(tab: BrowserTab) -> BrowserTab {
   twin = open_blank_tab()
