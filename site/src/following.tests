@@ -1,6 +1,6 @@
 import test_tabs { BoundingBox, BrowserTab, css, open_tab, wait }
 import ./helpers {
-  mark_bows, open_first_window, play_well, kept_usual, open_in_view, press_at, spot_in, Spot, views,
+  Spot, kept_usual, mark_bows, open_first_window, open_kept, play_well, press_at, spot_in, views,
 }
 import ./progress { Progress }
 
@@ -165,7 +165,7 @@ fn kept_marks(tab: BrowserTab) -> List<Degrees> {
 test "a double press on the briefing's \"Back\" or on \"Keep watching\" leaves both marks" {
   set_time_limit(200s)
   (wide, high, is_touch) = each((1280, 800, false), (844, 390, true), (412, 780, true))
-  tab = open_in_view(kept_usual("briefing", []), wide, high, has_touch: is_touch)
+  tab = open_kept(kept_usual("briefing", []), size: (wide, high), has_touch: is_touch)
   for button in ["Back", "Keep watching"] {
     if button == "Keep watching" { tab.click("Give up this watch") }
     wait(1s)
@@ -185,7 +185,7 @@ test "a double press on the briefing's \"Back\" or on \"Keep watching\" leaves b
 }
 
 test "a second after a button, a press on the sky in its place moves the mark" {
-  tab = open_in_view(kept_usual("briefing", []), 1280, 800)
+  tab = open_kept(kept_usual("briefing", []), has_touch: true)
   (spot, is_touch) = (spot_in(tab, "Back", down: 0.1), each(false, true))
   for _ in 0..2 {
     press_at(tab, spot, is_touch: is_touch)
@@ -197,7 +197,7 @@ test "a second after a button, a press on the sky in its place moves the mark" {
 
 test "just after a button, a click elsewhere on the sky or an arrow key still moves the mark" {
   (is_click, moved_to) = each((true, 74), (false, 61))
-  tab = open_in_view(kept_usual("briefing", []), 1280, 800, has_touch: false)
+  tab = open_kept(kept_usual("briefing", []))
   tab.click("Back")
   wait(200ms)
   if is_click {
@@ -249,7 +249,7 @@ test "a second press anywhere on any button leaves the marks as the first did, i
   set_time_limit(600s)
   (wide, high) = each(views)
   is_touch = wide < 900
-  tab = open_in_view(none, wide, high, has_touch: is_touch)
+  tab = open_kept(none, size: (wide, high), has_touch: is_touch)
   tab.set_frame_rate(4)
   var harmful = List<Text>(), tried = 0
   for screen in Screen.all {

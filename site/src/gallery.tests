@@ -1,7 +1,7 @@
 import test_tabs { BrowserTab, css, role, wait }
 import ./helpers {
-  at_color_report, at_first_window, color_answers, color_in, color_on_page, play_well, storm_of,
-  expect_words_in_sight, kept_usual, open_in_view, kept_colors, views,
+  at_color_report, at_first_window, color_answers, color_in, color_on_page, expect_words_in_sight,
+  kept_colors, kept_usual, open_kept, play_well, storm_of, views,
 }
 
 with test_tabs
@@ -123,7 +123,7 @@ test "a color watch's 120 windows are grouped by color, and each bow is boosted 
 
 test "on an upright phone, a close-up opens at its words" {
   set_time_limit(120s)
-  tab = open_in_view(kept_usual("report", [false; 40]), 390, 664)
+  tab = open_kept(kept_usual("report", [false; 40]), size: (390, 664), has_touch: true)
   tab.tap(css("li:first-child > .tile"))
   wait(1s)
   expect_words_in_sight(tab, "dialog", 664)
@@ -133,7 +133,7 @@ test "in every view a close-up opens at its words, and closing it leaves the rep
   set_time_limit(400s)
   (kept, last) =
     each((kept_usual("report", [false; 40]), 40), (kept_colors("report", [false; 120]), 120))
-  tab = open_in_view(kept, 1280, 800)
+  tab = open_kept(kept, has_touch: true)
   for (width, height) in views {
     tab.resize(width, height)
     for (number, way_out) in [(1, "Close"), (last / 2, "escape"), (last, "enter")] {

@@ -30,6 +30,51 @@ pub fn at_first_window() -> BrowserTab {
   tab
 }
 
+// What's kept of a usual watch whose bows are marked at 80° and 60°.
+pub fn kept_usual(phase: Str, said_yes: [Bool], storm: Int = 7) -> Text {
+  json.fill(
+    `{"storm":?,"phase":?,"inner_mark":80,"outer_mark":60,"said_yes":?}`,
+    storm,
+    phase,
+    said_yes,
+  )
+}
+
+// What's kept of a color watch.
+pub fn kept_colors(phase: Str, said_yes: [Bool], storm: Int = 7) -> Text {
+  json.fill(`{"storm":?,"phase":?,"said_yes":?,"kind":"colors"}`, storm, phase, said_yes)
+}
+
+// A logbook with one line, as an older page stored it.
+pub const earlier_logbook =
+  `{"entries":[{"number":7,"verdict":"sharp","limit":32,"score":66,"imagined":1}]}`
+
+// Opens a tab that has `kept` as its watch, and waits for any window to open. With no `logbook`,
+// the browser's is left as it is.
+pub fn open_kept(
+  kept: Str?,
+  logbook: Str? = none,
+  size: (Int, Int)? = none,
+  has_touch: Bool = false,
+  browser: Str = "tab",
+) -> BrowserTab {
+  tab = open_blank_tab(browser: browser)
+  if has_touch { tab.add_touch_screen() }
+  if size is some((width, height)) { tab.resize(width, height) }
+  if logbook is not none { tab.store(:local, "logbook", logbook) }
+  tab.store(:tab, "watch", kept)
+  tab.visit("/")
+  wait(400ms)
+  tab
+}
+
+// Gives the last answer of a color watch of storm 7.
+pub fn at_color_report(said_yes: [Bool]) -> BrowserTab {
+  tab = open_kept(kept_colors("looking", said_yes[..119]))
+  reply(tab, said_yes[119])
+  tab
+}
+
 // Answers, and waits for the next window to open, or for the report. That takes longer in a usual
 // watch, and after a last answer.
 pub fn reply(tab: BrowserTab, says_yes: Bool) {
@@ -138,21 +183,6 @@ pub fn open_first_color_window(tab: BrowserTab) {
   open_first_window(tab)
 }
 
-// What's kept of a color watch.
-pub fn kept_colors(phase: Str, said_yes: [Bool], storm: Int = 7) -> Text {
-  json.fill(`{"storm":?,"phase":?,"said_yes":?,"kind":"colors"}`, storm, phase, said_yes)
-}
-
-// Takes up a color watch of storm 7 at its last window, and answers that.
-pub fn at_color_report(said_yes: [Bool]) -> BrowserTab {
-  tab = open_blank_tab()
-  tab.store(:tab, "watch", kept_colors("looking", said_yes[..119]))
-  tab.visit("/")
-  wait(400ms)
-  reply(tab, said_yes[119])
-  tab
-}
-
 // Like `expect_no_hint`, for a color watch.
 pub fn expect_no_color_hint(
   tab: BrowserTab,
@@ -178,27 +208,6 @@ pub fn expect_no_color_hint(
   expect tab.texts(css(".ladder [aria-current=true]")) == ["{strength}"]
   expect tab.count(css(".answered")) == said_yes.size
   expect tab.count(css(".yes")) == said_yes.count(said => said)
-}
-
-// What's kept of a usual watch whose bows are marked at 80° and 60°.
-pub fn kept_usual(phase: Str, said_yes: [Bool], storm: Int = 7) -> Text {
-  json.fill(
-    `{"storm":?,"phase":?,"inner_mark":80,"outer_mark":60,"said_yes":?}`,
-    storm,
-    phase,
-    said_yes,
-  )
-}
-
-// Takes up `kept` in a view of this size.
-pub fn open_in_view(kept: Str?, width: Int, height: Int, has_touch: Bool = true) -> BrowserTab {
-  tab = open_blank_tab()
-  if has_touch { tab.add_touch_screen() }
-  tab.resize(width, height)
-  tab.store(:tab, "watch", kept)
-  tab.visit("/")
-  wait(400ms)
-  tab
 }
 
 // A place in the view, in pixels from its top left corner.

@@ -1,13 +1,12 @@
-import test_tabs { css, open_blank_tab, role }
+import test_tabs { css, role }
 import ./helpers {
-  color_answers, kept_usual, mark_bows, open_first_window, open_in_view, play, play_well, reply,
+  color_answers, earlier_logbook, kept_usual, mark_bows, open_first_window, open_kept, play,
+  play_well, reply,
 }
-
-const earlier = `{"entries":[{"number":7,"verdict":"sharp","limit":32,"score":66,"imagined":1}]}`
 
 test "the first watch is stored as No. 1, and its report shows no logbook" with test_tabs {
   set_time_limit(120s)
-  tab = open_in_view(kept_usual("looking", [false; 39]), 1280, 800)
+  tab = open_kept(kept_usual("looking", [false; 39]))
   reply(tab, false)
   expect tab.stored(:local, "logbook")
     == `{"entries":[{"number":1,"verdict":"cautious","score":0,"imagined":0}]}`
@@ -16,9 +15,7 @@ test "the first watch is stored as No. 1, and its report shows no logbook" with 
 
 test "a finished watch is listed once, above the earlier ones, and is saved" with test_tabs {
   set_time_limit(120s)
-  tab = open_blank_tab()
-  tab.store(:local, "logbook", earlier)
-  tab.visit("/")
+  tab = open_kept(none, logbook: earlier_logbook)
   mark_bows(tab, 80, 60)
   open_first_window(tab)
   _ = play(tab, (_, _) => false)
@@ -33,12 +30,10 @@ test "a finished watch is listed once, above the earlier ones, and is saved" wit
 test "a watch that another tab finishes meanwhile is kept, even if this tab never heard of it"
     with test_tabs {
   set_time_limit(120s)
-  tab = open_blank_tab()
-  tab.store(:local, "logbook", "not a logbook")
-  tab.visit("/")
+  tab = open_kept(none, logbook: "not a logbook")
   mark_bows(tab, 80, 60)
   open_first_window(tab)
-  tab.store(:local, "logbook", earlier, is_heard: false)
+  tab.store(:local, "logbook", earlier_logbook, is_heard: false)
   _ = play_well(tab)
   expect tab.texts(css("tbody tr")) == ["No. 8 Sharp sight 4.0 1 61", "No. 7 Sharp sight 3.2 1 66"]
 }
@@ -51,8 +46,7 @@ const of_both_kinds = `{"entries":[`
 test "sorting by a figure puts a color watch last, and changes nothing that's stored"
     with test_tabs {
   set_time_limit(120s)
-  tab = open_in_view(kept_usual("report", [false; 40]), 1280, 800)
-  tab.store(:local, "logbook", of_both_kinds)
+  tab = open_kept(kept_usual("report", [false; 40]), logbook: of_both_kinds)
   expect tab.is_visible("Your logbook")
   for (column, order) in [
     ("Faintest color", [7, 9, 8]),
@@ -82,7 +76,7 @@ test "a full logbook drops its oldest entry" {
 
 test "both kinds of watch share the numbers and the 12 places, and read back as they were saved" {
   colors = comparison.compare(7, color_answers(7, [4, 3, 25]))
-  var mixed = json.decode<Book>(earlier)
+  var mixed = json.decode<Book>(earlier_logbook)
   for _ in 0..6 {
     mixed.add(:usual(colors.red))
     mixed.add(:colors(colors))
@@ -95,5 +89,5 @@ test "both kinds of watch share the numbers and the 12 places, and read back as 
 }
 
 test "a line that's of neither kind isn't read" {
-  expect json.try_decode<Book>(earlier.replace(`"verdict":"sharp",`, "")) is none
+  expect json.try_decode<Book>(earlier_logbook.replace(`"verdict":"sharp",`, "")) is none
 }

@@ -1,8 +1,8 @@
 import test_tabs { BrowserTab, css, open_blank_tab, open_tab, role, wait }
 import ./helpers {
-  at_first_window, color_answers, expect_no_color_hint, open_first_color_window, color_in,
-  color_on_page, expect_drawn, mark_bows, open_first_window, reply, storm_of, expect_words_in_sight,
-  open_in_view, views,
+  at_first_window, color_answers, color_in, color_on_page, expect_drawn, expect_no_color_hint,
+  expect_words_in_sight, mark_bows, open_first_color_window, open_first_window, open_kept, reply,
+  storm_of, views,
 }
 import ./porthole { side }
 import ./turns
@@ -311,13 +311,13 @@ test "both briefings tell how to take back an answer" {
 }
 
 test "on a phone held sideways, a usual watch's briefing opens at its words" {
-  tab = open_in_view(none, 844, 390)
+  tab = open_kept(none, size: (844, 390), has_touch: true)
   mark_bows(tab, 80, 60)
   expect_words_in_sight(tab, "main", 390)
 }
 
 test "on a phone held sideways, a color watch's briefing opens at its words" {
-  tab = open_in_view(none, 667, 320)
+  tab = open_kept(none, size: (667, 320), has_touch: true)
   tab.click("Start a color watch")
   expect_words_in_sight(tab, "main", 320)
 }
@@ -325,7 +325,7 @@ test "on a phone held sideways, a color watch's briefing opens at its words" {
 test "in every view a briefing opens at its words, however the page was scrolled, and Enter goes on" {
   set_time_limit(400s)
   ((width, height), kind) = (each(views), each(turns.Kind.all))
-  tab = open_in_view(none, width, height)
+  tab = open_kept(none, size: (width, height), has_touch: true)
   if kind == :usual {
     mark_bows(tab, 80, 60)
     expect_words_in_sight(tab, "main", height)

@@ -1,9 +1,9 @@
 import test_tabs { BrowserTab, css, wait }
 import ./arcs
 import ./helpers {
-  at_color_report, at_first_window, color_answers, color_in, color_on_page, open_first_window, play,
-  play_well, storm_of, kept_usual, open_in_view, press_at, spot_in, kept_colors, reply,
-  start_another_storm,
+  at_color_report, at_first_window, color_answers, color_in, color_on_page, kept_colors, kept_usual,
+  open_first_window, open_kept, play, play_well, press_at, reply, spot_in, start_another_storm,
+  storm_of,
 }
 import ./panorama
 import ./round { Round }
@@ -269,7 +269,7 @@ fn expect_report_kept(tab: BrowserTab) {
 
 test "a late tap on \"Take back\" leaves the report" {
   set_time_limit(120s)
-  tab = open_in_view(kept_usual("looking", [false; 39]), 360, 640)
+  tab = open_kept(kept_usual("looking", [false; 39]), size: (360, 640), has_touch: true)
   corner = spot_in(tab, "Take back", across: 0.95, down: 0.95)
   tab.tap("Only cloud")
   wait(1700ms)
@@ -280,7 +280,7 @@ test "a late tap on \"Take back\" leaves the report" {
 test "a slow second press on a close-up's \"Close\" leaves the report" {
   set_time_limit(120s)
   is_touch = each(true, false)
-  tab = open_in_view(kept_usual("report", [false; 40]), 390, 664)
+  tab = open_kept(kept_usual("report", [false; 40]), size: (390, 664), has_touch: true)
   tab.tap(css("li:first-child > .tile"))
   wait(1s)
   tab.scroll_by(css("dialog"), 0.0, 2000.0)
@@ -297,7 +297,7 @@ test "\"Another storm\" asks first, and the report stays until that's accepted" 
   set_time_limit(400s)
   kept = each(kept_usual("looking", [false; 39]), kept_colors("looking", [false; 119]))
   (width, height) = each((1280, 800), (360, 640))
-  tab = open_in_view(kept, width, height, has_touch: false)
+  tab = open_kept(kept, size: (width, height))
   reply(tab, false)
   book = tab.stored(:local, "logbook") else panic("the watch wasn't entered")
   expect book.split_text("number").list().size == 2
@@ -323,7 +323,7 @@ test "\"Another storm\" asks first, and the report stays until that's accepted" 
 test "a flawless color watch names no color in its report or its line, and an older line stays" {
   set_time_limit(180s)
   said_yes = color_answers(936, [1, 1, 1])
-  tab = open_in_view(kept_colors("looking", said_yes[..119], storm: 936), 1280, 800)
+  tab = open_kept(kept_colors("looking", said_yes[..119], storm: 936))
   tab.store(
     :local,
     "logbook",
@@ -350,7 +350,7 @@ const twelve_found: List<Bool> =
 
 test "a watcher who found 12 bows and imagined none is told why there's no limit" {
   set_time_limit(120s)
-  tab = open_in_view(kept_usual("report", twelve_found, storm: 638), 1280, 800)
+  tab = open_kept(kept_usual("report", twelve_found, storm: 638))
   expect figures(tab) == ["Not measured", "0 of 100", "12 of 20", "0 in 20 empty windows"]
   expect verdict(tab) == "Too cautious to tell {told_apart}"
 }
@@ -358,7 +358,7 @@ test "a watcher who found 12 bows and imagined none is told why there's no limit
 test "with no limit, the marks are set only against the real ends, and the legend has no limit" {
   set_time_limit(120s)
   kept = kept_usual("looking", twelve_found[..39], storm: 638).replace(":80,", ":148,")
-  tab = open_in_view(kept, 1280, 800)
+  tab = open_kept(kept)
   reply(tab, twelve_found[39])
   expect tab.texts(css(".findings p")) == [
     "You followed it to 148°, but it had ended at 119°. The last 29° were plain cloud.",
@@ -386,7 +386,7 @@ fn with_half_the_red_bows(faintest: [Int; 3]) -> List<Bool> {
 test "a watcher who found every other red bow is told why there's no limit for red" {
   set_time_limit(180s)
   said_yes = with_half_the_red_bows([1, 4, 4])
-  tab = open_in_view(kept_colors("report", said_yes, storm: 936), 1280, 800)
+  tab = open_kept(kept_colors("report", said_yes, storm: 936))
   expect figures(tab)[..3] == ["Not measured", "0 of 100", "10 of 20"]
   expect figures(tab)[4] == "4.0 parts in 255" and figures(tab)[8] == "4.0 parts in 255"
   expect tab.texts(css(".summary hgroup"))[0] == "Red: Too cautious to tell {told_apart}"
@@ -399,7 +399,7 @@ test "a watcher who found every other red bow is told why there's no limit for r
 test "two colors that are too cautious to tell are each given their own reason" {
   set_time_limit(180s)
   said_yes = with_half_the_red_bows([1, 25, 1])
-  tab = open_in_view(kept_colors("report", said_yes, storm: 936), 1280, 800)
+  tab = open_kept(kept_colors("report", said_yes, storm: 936))
   expect figures(tab)[2] == "10 of 20" and figures(tab)[6] == "0 of 20"
   expect figures(tab)[8..10] == ["1.0 parts in 255", "100 of 100"]
   expect headline(tab)
@@ -424,7 +424,7 @@ test "only a color report explains its colors, and only a usual one shows the wi
     ),
   )
 
-  tab = open_in_view(kept, 1280, 800)
+  tab = open_kept(kept)
   tab.click("How this was measured")
   expect tab.has_text(css("details"), "Each color is measured by itself") == not is_usual
   expect tab.is_visible("What was really there") == is_usual

@@ -1,34 +1,14 @@
-import json
 import test_tabs { BrowserTab, css, open_blank_tab, open_tab, wait }
 import ./helpers {
-  at_first_window, color_answers, expect_no_color_hint, kept_colors, open_first_color_window,
-  expect_drawn, expect_no_hint, mark_bows, open_first_window, play_well, reply, start_another_storm,
-  storm_of,
+  at_first_window, color_answers, earlier_logbook, expect_drawn, expect_no_color_hint,
+  expect_no_hint, kept_colors, kept_usual, mark_bows, open_first_color_window, open_first_window,
+  open_kept, play_well, reply, start_another_storm, storm_of,
 }
 import ./round { Round }
 
 with test_tabs
 
 const opening = "Where does a rainbow end?"
-const earlier = `{"entries":[{"number":7,"verdict":"sharp","limit":32,"score":66,"imagined":1}]}`
-
-// What's kept of a watch of storm 7 that has said no to `count` windows.
-fn kept_text(phase: Str, count: Int) -> Text {
-  json.fill(
-    `{"storm":7,"phase":?,"inner_mark":80,"outer_mark":60,"said_yes":?}`,
-    phase,
-    List.filled(count, false),
-  )
-}
-
-fn open_with(kept_watch: Str, browser: Str = "tab") -> BrowserTab {
-  tab = open_blank_tab(browser: browser)
-  tab.store(:local, "logbook", earlier)
-  tab.store(:tab, "watch", kept_watch)
-  tab.visit("/")
-  wait(400ms)
-  tab
-}
 
 fn logged(tab: BrowserTab) -> List<Text> { tab.texts(css("tbody tr > :first-child")) }
 
@@ -61,7 +41,7 @@ test "a reload keeps the screen and both marks, even one that isn't confirmed" {
 test "a reload comes back to the waiting window, and the report is the one that no reload gives" {
   set_time_limit(400s)
   tab = at_first_window()
-  tab.store(:local, "logbook", earlier)
+  tab.store(:local, "logbook", earlier_logbook)
   number = storm_of(tab)
   at_start = tab.stored(:tab, "watch") else panic("nothing was kept")
   var expected = Round(number)
@@ -93,7 +73,7 @@ test "a reload comes back to the waiting window, and the report is the one that 
   expect logged(tab) == ["No. 8", "No. 7"] and report.contains("You followed it to 60°")
   tab.close()
 
-  unbroken = open_with(at_start, browser: "another")
+  unbroken = open_kept(at_start, logbook: earlier_logbook, browser: "another")
   for given in expected.answers { reply(unbroken, given.outcome.said_yes) }
   expect unbroken.screen() == report
 }
@@ -119,11 +99,16 @@ test "a report comes back until another storm is asked for, and is entered in th
 }
 
 test "a damaged or impossible watch gives way to a new storm, and the logbook is left whole" {
-  tab = open_with(
-    each(kept_text("looking", 17).first_bytes(90), kept_text("report", 41), kept_text("report", 39))
+  tab = open_kept(
+    each(
+      kept_usual("looking", [false; 17]).first_bytes(90),
+      kept_usual("report", [false; 41]),
+      kept_usual("report", [false; 39]),
+    ),
+    logbook: earlier_logbook,
   )
   expect tab.is_visible(opening) and storm_of(tab) != 7
-  expect tab.stored(:local, "logbook") == earlier
+  expect tab.stored(:local, "logbook") == earlier_logbook
 }
 
 test "with the storage full from the start, a watch plays to its report" {
@@ -138,7 +123,7 @@ test "with the storage full from the start, a watch plays to its report" {
 }
 
 test "if the storage fills partway, a reload doesn't ask an answered window again" {
-  tab = open_with(kept_text("looking", 17))
+  tab = open_kept(kept_usual("looking", [false; 17]))
   tab.set_storage_full(true)
   reply(tab, true)
   expect tab.is_visible("Window 19 of 40")
@@ -148,7 +133,7 @@ test "if the storage fills partway, a reload doesn't ask an answered window agai
 
 test "giving up asks first, takes no answer meanwhile, and leaves nothing of the watch" {
   set_time_limit(120s)
-  tab = open_with(kept_text("looking", 11))
+  tab = open_kept(kept_usual("looking", [false; 11]), logbook: earlier_logbook)
   tab.click("Give up this watch")
   tab.press("n")
   wait(400ms)
@@ -161,11 +146,11 @@ test "giving up asks first, takes no answer meanwhile, and leaves nothing of the
   expect tab.is_visible(opening) and storm_of(tab) != 7
   tab.reload()
   expect tab.is_visible(opening) and storm_of(tab) != 7
-  expect tab.stored(:local, "logbook") == earlier
+  expect tab.stored(:local, "logbook") == earlier_logbook
 }
 
 test "a held Enter doesn't give a watch up, and the keys answer again once the question has gone" {
-  tab = open_with(kept_text("looking", 11))
+  tab = open_kept(kept_usual("looking", [false; 11]))
   tab.focus("Give up this watch")
   tab.key_down("enter")
   tab.key_repeat("enter")
@@ -176,7 +161,7 @@ test "a held Enter doesn't give a watch up, and the keys answer again once the q
 }
 
 test "an answer comes to stand behind the question about giving up" {
-  tab = open_with(kept_text("looking", 4))
+  tab = open_kept(kept_usual("looking", [false; 4]), logbook: earlier_logbook)
   tab.press("y")
   wait(300ms)
   tab.click("Give up this watch")
@@ -192,18 +177,10 @@ test "an answer comes to stand behind the question about giving up" {
 }
 
 // A browser duplicates a tab by copying what it has kept.
-fn duplicate(tab: BrowserTab) -> BrowserTab {
-  twin = open_blank_tab()
-  twin.store(:tab, "watch", tab.stored(:tab, "watch"))
-  twin.visit("/")
-  wait(400ms)
-  twin
-}
-
 test "a duplicated tab goes on with its own copy, and a duplicated report isn't entered again" {
   set_time_limit(200s)
-  tab = open_with(kept_text("looking", 38))
-  twin = duplicate(tab)
+  tab = open_kept(kept_usual("looking", [false; 38]), logbook: earlier_logbook)
+  twin = open_kept(tab.stored(:tab, "watch"))
   tab.press("y")
   twin.press("n")
   tab.reload()
@@ -212,7 +189,7 @@ test "a duplicated tab goes on with its own copy, and a duplicated report isn't 
   expect tab.count(css(".yes")) == 1 and twin.count(css(".yes")) == 0
   reply(tab, false)
   reply(twin, false)
-  expect logged(duplicate(twin)) == ["No. 9", "No. 8", "No. 7"]
+  expect logged(open_kept(twin.stored(:tab, "watch"))) == ["No. 9", "No. 8", "No. 7"]
 }
 
 test "a color watch is kept, guarded and can be given up from its first window, and not before" {
@@ -231,7 +208,7 @@ test "a color watch is kept, guarded and can be given up from its first window, 
 test "a color watch comes back to its waiting window, and ends in the report that no reload gives" {
   set_time_limit(400s)
   replies = color_answers(7, [4, 3, 6])
-  tab = open_with(kept_colors("looking", []))
+  tab = open_kept(kept_colors("looking", []), logbook: earlier_logbook)
   tab.resize(667, 320)
   for says_yes in replies[..61] { reply(tab, says_yes) }
   tab.reload()
@@ -252,7 +229,7 @@ test "a color watch comes back to its waiting window, and ends in the report tha
   expect report.contains("You lose blue first")
   tab.close()
 
-  unbroken = open_with(kept_colors("looking", []), browser: "another")
+  unbroken = open_kept(kept_colors("looking", []), logbook: earlier_logbook, browser: "another")
   unbroken.resize(667, 320)
   for says_yes in replies { reply(unbroken, says_yes) }
   expect unbroken.screen() == report
@@ -260,14 +237,14 @@ test "a color watch comes back to its waiting window, and ends in the report tha
 
 test "a color watch with too many answers, or too few for its report, gives way to a new storm" {
   (screen, count) = each(("looking", 121), ("report", 121), ("report", 40))
-  tab = open_with(kept_colors(screen, List.filled(count, false)))
+  tab = open_kept(kept_colors(screen, List.filled(count, false)), logbook: earlier_logbook)
   expect tab.is_visible(opening) and storm_of(tab) != 7
-  expect tab.stored(:local, "logbook") == earlier
+  expect tab.stored(:local, "logbook") == earlier_logbook
 }
 
 test "an older page's watch and logbook go on, and only a finished color watch adds a line, once" {
   set_time_limit(600s)
-  tab = open_with(kept_text("looking", 17))
+  tab = open_kept(kept_usual("looking", [false; 17]), logbook: earlier_logbook)
   expect tab.is_visible("Window 18 of 40")
   expect_drawn(tab, css(".pane"), Porthole(7, 17).pixels(Round.after(7, [false; 17]).bow()), 100)
   for _ in 17..40 { reply(tab, false) }
@@ -293,20 +270,20 @@ test "an older page's watch and logbook go on, and only a finished color watch a
 
 // What's kept of a watch of storm 7 that's at its last window.
 const at_last_window: List<Text> = [
-  kept_text("looking", 39),
+  kept_usual("looking", [false; 39]),
   kept_colors("looking", List.filled(119, false)),
 ]
 
 test "the report and its line wait for the last answer to stand, which a reload doesn't lose" {
   set_time_limit(200s)
-  tab = open_with(each(at_last_window))
+  tab = open_kept(each(at_last_window), logbook: earlier_logbook)
   asked = tab.screen()
   tab.press("y")
   wait(1150ms)
   tab.press("n")
   expect tab.texts(css("hgroup")).all(words => asked.replace("\n", " ").contains(words))
   expect tab.count(css(".shut")) == 1 and tab.is_disabled("Give up this watch")
-  expect tab.stored(:local, "logbook") == earlier
+  expect tab.stored(:local, "logbook") == earlier_logbook
 
   if each(false, true) {
     tab.reload()
@@ -391,7 +368,7 @@ fn outcome_of(tab: BrowserTab) -> (Text, List<Text?>, Text?) {
 test "slips that were taken back leave no trace in a color watch's report or logbook" {
   set_time_limit(600s)
   replies = color_answers(7, [4, 3, 6])
-  tab = open_with(kept_colors("looking", []))
+  tab = open_kept(kept_colors("looking", []), logbook: earlier_logbook)
   play_with_slips(tab, replies, [31, 62, 93, 120])
   expect tab.texts(css(".figures > :nth-child(2) dd")) == ["65 of 100", "72 of 100", "55 of 100"]
   expect tab.texts(css("tbody tr"))
@@ -399,7 +376,8 @@ test "slips that were taken back leave no trace in a color watch's report or log
   slipped = outcome_of(tab)
   tab.close()
 
-  steady = open_with(kept_colors("looking", replies[..119]), browser: "another")
+  steady =
+    open_kept(kept_colors("looking", replies[..119]), logbook: earlier_logbook, browser: "another")
   reply(steady, replies[119])
   expect outcome_of(steady) == slipped
 }
@@ -409,13 +387,13 @@ test "slips that were taken back leave no trace in a usual watch's report or log
   var expected = Round(7)
   while not expected.is_over() { expected.answer((expected.bow() else 0) >= 4) }
   replies = expected.answers.map(given => given.outcome.said_yes)
-  tab = open_with(kept_text("looking", 0))
+  tab = open_kept(kept_usual("looking", []), logbook: earlier_logbook)
   play_with_slips(tab, replies, [9, 10, 25, 40])
   expect logged(tab) == ["No. 8", "No. 7"]
   slipped = outcome_of(tab)
   tab.close()
 
-  steady = open_with(kept_text("looking", 0), browser: "another")
+  steady = open_kept(kept_usual("looking", []), logbook: earlier_logbook, browser: "another")
   play_with_slips(steady, replies, [])
   expect outcome_of(steady) == slipped
 }
@@ -424,7 +402,7 @@ const ten_answers: List<Bool> = [true, false, false, true, true, false, true, fa
 
 // Gives a color watch of storm 7 the first `count` of those, and doesn't wait after the last.
 fn just_after(count: Int) -> BrowserTab {
-  tab = open_with(kept_colors("looking", []))
+  tab = open_kept(kept_colors("looking", []))
   for says_yes in ten_answers[..count - 1] { reply(tab, says_yes) }
   tab.press(if ten_answers[count - 1] { "y" } else { "n" })
   tab
@@ -467,7 +445,7 @@ test "after a reload, an answer that was taken back stays so, and one that wasn'
 test "a reload in a usual watch's pause lets the answer stand, and the ladder move" {
   set_time_limit(120s)
   var expected = Round(7)
-  tab = open_with(kept_text("looking", 0))
+  tab = open_kept(kept_usual("looking", []))
   while expected.strength() == 24 {
     says_yes = expected.bow() is not none
     expected.answer(says_yes)
@@ -503,7 +481,7 @@ test "Backspace takes nothing back if it's held or has Ctrl, Alt or Meta, or whi
 
 test "a last answer that's taken back finishes nothing, however long its window then waits" {
   set_time_limit(200s)
-  tab = open_with(each(at_last_window))
+  tab = open_kept(each(at_last_window), logbook: earlier_logbook)
   asked = tab.screen()
   tab.press("y")
   wait(1s)
@@ -511,7 +489,7 @@ test "a last answer that's taken back finishes nothing, however long its window 
   wait(1m)
   expect tab.screen() == asked
   tab.reload()
-  expect tab.screen() == asked and tab.stored(:local, "logbook") == earlier
+  expect tab.screen() == asked and tab.stored(:local, "logbook") == earlier_logbook
 
   wait(400ms)
   reply(tab, false)
@@ -520,11 +498,11 @@ test "a last answer that's taken back finishes nothing, however long its window 
 }
 
 test "a pause that's left over from an answer that was taken back doesn't cut the next offer short" {
-  tab = open_with(kept_text("looking", 39))
+  tab = open_kept(kept_usual("looking", [false; 39]), logbook: earlier_logbook)
   tab.press("y")
   tab.press("backspace")
   wait(400ms)
   tab.press("n")
   wait(1150ms)
-  expect tab.is_enabled("Take back") and tab.stored(:local, "logbook") == earlier
+  expect tab.is_enabled("Take back") and tab.stored(:local, "logbook") == earlier_logbook
 }
