@@ -1,6 +1,7 @@
 import test_tabs { css, open_tab, wait }
 import ./helpers {
   at_first_window, expect_drawn, mark_bows, open_first_window, reply, start_another_storm, storm_of,
+  wait_out,
 }
 import ./panorama
 
@@ -65,7 +66,7 @@ test "giving up is offered, and leaving is questioned, from the first mark until
         open_first_window(tab)
         for _ in 0..39 { reply(tab, false) }
       }
-      :report => reply(tab, false)
+      :report => reply(tab, false, is_last: true)
       :next_storm => start_another_storm(tab)
     }
   }
@@ -91,9 +92,9 @@ test "every screen fits a phone, and a double tap on the last window doesn't los
   // The report's button turns up just where the finger is.
   for _ in 0..39 { reply(tab, false) }
   tab.click("Only cloud")
-  wait(1250ms)
+  wait_out(:pause)
   expect tab.is_disabled("Another storm")
-  wait(400ms)
+  wait_out(:settling)
   expect tab.is_enabled("Another storm") and tab.is_visible("Too cautious to tell")
   expect not tab.overflows_horizontally(css("html"))
 }

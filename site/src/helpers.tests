@@ -3,7 +3,24 @@ import json
 import test_tabs { BrowserTab, css, open_blank_tab, open_tab, wait }
 import ./round { Answer, Round }
 import ./spectrum { Hue }
-import ./turns
+import ./turns { Kind }
+
+// The page's timers. A window is shut while it settles, and a new report's button is disabled. An
+// answer that pauses the watch can be taken back until the pause ends. The lengths are written out
+// again here, so that a change to one fails a test.
+pub table Timer | length: Duration {
+  settling      | 350ms
+  pause         | 1200ms
+}
+
+const margin = 50ms
+
+// These two wait until just after, and just before, the end of a timer that has just started.
+pub fn wait_out(timer: Timer) { wait(timer.length + margin) }
+pub fn wait_almost(timer: Timer) { wait(timer.length - margin) }
+
+// After `wait_almost`, this waits until just after the end.
+pub fn wait_the_rest() { wait(2 * margin) }
 
 pub fn storm_of(tab: BrowserTab) -> Int {
   digits = tab.texts(css(".storm-number")).join("").strip_prefix("Storm ") else panic("no storm")
@@ -20,7 +37,7 @@ pub fn mark_bows(tab: BrowserTab, inner: Int, outer: Int) {
 
 pub fn open_first_window(tab: BrowserTab) {
   tab.click("Open the first window")
-  wait(400ms)
+  wait_out(:settling)
 }
 
 pub fn at_first_window() -> BrowserTab {
@@ -45,6 +62,12 @@ pub fn kept_colors(phase: Str, said_yes: [Bool], storm: Int = 7) -> Text {
   json.fill(`{"storm":?,"phase":?,"said_yes":?,"kind":"colors"}`, storm, phase, said_yes)
 }
 
+// What's kept of each kind of watch once it has said no to all but its last window.
+pub const at_last_window: List<(Kind, Text)> = [
+  (:usual, kept_usual("looking", [false; 39])),
+  (:colors, kept_colors("looking", [false; 119])),
+]
+
 // A logbook with one line, as an older page stored it.
 pub const earlier_logbook =
   `{"entries":[{"number":7,"verdict":"sharp","limit":32,"score":66,"imagined":1}]}`
@@ -64,26 +87,40 @@ pub fn open_kept(
   if logbook is not none { tab.store(:local, "logbook", logbook) }
   tab.store(:tab, "watch", kept)
   tab.visit("/")
-  wait(400ms)
+  wait_out(:settling)
   tab
 }
 
 // Gives the last answer of a color watch of storm 7.
 pub fn at_color_report(said_yes: [Bool]) -> BrowserTab {
   tab = open_kept(kept_colors("looking", said_yes[..119]))
-  reply(tab, said_yes[119])
+  finish_watch(tab, said_yes[119..], kind: :colors)
   tab
 }
 
-// Answers, and waits for the next window to open, or for the report. That takes longer in a usual
-// watch, and after a last answer.
-pub fn reply(tab: BrowserTab, says_yes: Bool) {
-  status = tab.texts(css("hgroup [role=status]")).join("")
+pub fn press_answer(tab: BrowserTab, says_yes: Bool) {
   tab.press(if says_yes { "y" } else { "n" })
-  wait(match status {
-    "Window 40 of 40" | "Window 120 of 120" => 1600ms
-    else => if status.ends_with("of 40") { 1250ms } else { 400ms }
-  })
+}
+
+// Answers, and waits for the next window to open, or after the last answer for the report to
+// settle.
+pub fn reply(tab: BrowserTab, says_yes: Bool, kind: Kind = :usual, is_last: Bool = false) {
+  press_answer(tab, says_yes)
+  if is_last { wait(Timer.pause.length) }
+  wait_out(if kind == :usual and not is_last { :pause } else { :settling })
+}
+
+// `said_yes` has an answer for each window that's left.
+pub fn finish_watch(tab: BrowserTab, said_yes: [Bool], kind: Kind = :usual) {
+  for i, says_yes in said_yes {
+    reply(tab, says_yes, kind: kind, is_last: i == said_yes.size - 1)
+  }
+}
+
+// A report that comes back has no timer to wait out, but has its pictures to paint.
+pub fn reload_report(tab: BrowserTab) {
+  tab.reload()
+  wait(400ms)
 }
 
 pub fn start_another_storm(tab: BrowserTab) {
@@ -149,7 +186,7 @@ pub fn play(tab: BrowserTab, says_yes: fn(Int, Int) -> Bool) -> Round {
   while not round.is_over() {
     expect_no_hint(tab, storm, round.answers, round.strength())
     answer = says_yes(round.answers.size, round.bow() else 0)
-    reply(tab, answer)
+    reply(tab, answer, is_last: round.answers.size == 39)
     round.answer(answer)
   }
 

@@ -7,7 +7,7 @@ import ./helpers {
 test "the first watch is stored as No. 1, and its report shows no logbook" with test_tabs {
   set_time_limit(120s)
   tab = open_kept(kept_usual("looking", [false; 39]))
-  reply(tab, false)
+  reply(tab, false, is_last: true)
   expect tab.stored(:local, "logbook")
     == `{"entries":[{"number":1,"verdict":"cautious","score":0,"imagined":0}]}`
   expect tab.is_visible("Your windows") and not tab.screen().contains("Your logbook")

@@ -1,8 +1,9 @@
 import test_tabs { BrowserTab, css, open_blank_tab, open_tab, role, wait }
 import ./helpers {
-  at_first_window, color_answers, color_in, color_on_page, expect_drawn, expect_no_color_hint,
-  expect_words_in_sight, mark_bows, open_first_color_window, open_first_window, open_kept, reply,
-  storm_of, views,
+  Timer, at_first_window, color_answers, color_in, color_on_page, expect_drawn,
+  expect_no_color_hint, expect_words_in_sight, mark_bows, open_first_color_window,
+  open_first_window, open_kept, press_answer, reply, storm_of, views, wait_almost, wait_out,
+  wait_the_rest,
 }
 import ./porthole { side }
 import ./turns
@@ -48,7 +49,7 @@ test "the canvas holds the plain sky, or a bow of the stated strength, down to t
 
     expect_drawn(tab, css(".pane"), expected, 16, from: 16 * number)
     drawn.push(strength)
-    reply(tab, strength > 0)
+    reply(tab, strength > 0, is_last: number == 39)
   }
 
   bows = drawn.filter(strength => strength > 0)
@@ -60,7 +61,7 @@ test "saying yes again and again never makes the bow fainter" {
   tab = at_first_window()
   for _ in 0..10 {
     tab.click("A bow")
-    wait(1250ms)
+    wait_out(:pause)
     expect strength_shown(tab) == "24"
   }
 
@@ -76,11 +77,11 @@ test "a usual watch's ladder moves only when the next window opens, after a righ
   for number in 0..20 {
     before = expected.strength()
     says_yes = (expected.bow() is not none) != (number % 10 == 9)
-    tab.press(if says_yes { "y" } else { "n" })
-    wait(1150ms)
+    press_answer(tab, says_yes)
+    wait_almost(:pause)
     expect strength_shown(tab) == "{before}" and tab.count(css(".shut")) == 1
 
-    wait(100ms)
+    wait_the_rest()
     expected.answer(says_yes)
     expect strength_shown(tab) == "{expected.strength()}" and tab.count(css(".shut")) == 0
     moves.add((expected.strength() - before).clamp(-1, 1))
@@ -97,15 +98,15 @@ test "a double click answers one window" {
 }
 
 test "the next window stays shut for its moment, or its pause, and takes no answer until it opens" {
-  (count, almost) = each((120, 300ms), (40, 1150ms))
+  (count, timer) = each((120, Timer.settling), (40, Timer.pause))
   tab = open_tab("/")
   if count == 40 { mark_bows(tab, 80, 60) } else { tab.click("Start a color watch") }
   open_first_window(tab)
   tab.press("n")
-  wait(almost)
+  wait_almost(timer)
   tab.press("y")
   expect progress(tab) == "Window 2 of {count}" and tab.count(css(".shut")) == 1
-  wait(100ms)
+  wait_the_rest()
   expect tab.count(css(".shut")) == 0
 }
 
@@ -124,7 +125,7 @@ test "a capital Y or N answers, and Ctrl+Y doesn't" {
   tab = at_first_window()
   for (key, answered) in [("shift+y", 1), ("shift+n", 2), ("ctrl+y", 2)] {
     tab.press(key)
-    wait(1250ms)
+    wait_out(:pause)
     expect tab.count(css(".answered")) == answered and tab.count(css(".yes")) == 1
   }
 }
@@ -169,7 +170,7 @@ test "a phone held sideways shows the circle and its buttons at every window" {
   open_first_window(tab)
   for number in 0..window_count {
     expect_in_sight(tab, width, height)
-    reply(tab, number % 2 == 0)
+    reply(tab, number % 2 == 0, is_last: number == 39)
   }
 }
 
@@ -242,7 +243,7 @@ test "each of a color watch's windows names its color, and has only that color's
     expected[number % 3] += bow else 0
     expect color_on_page(tab, css(".pane"), x, y) == expected
 
-    reply(tab, says_yes)
+    reply(tab, says_yes, kind: :colors, is_last: number == 119)
     rounds[number % 3].answer(says_yes)
   }
 
@@ -261,7 +262,7 @@ test "each color's name is in sight with the circle and both buttons, and moves 
       name = tab.bounding_box(css("h2 strong"))
       expect 0.0 <= name.x <= F64(width) - name.width and 0.0 <= name.y <= F64(height) - name.height
       expect tab.bounding_box(css(".pane")) == circle and not name.overlaps(circle)
-      reply(tab, false)
+      reply(tab, false, kind: :colors)
     }
   }
 }
@@ -276,7 +277,7 @@ test "the color's name is in sight on an upright phone that was scrolled to leav
   // Later windows leave the page wherever it's been scrolled.
   tab.scroll_by(css(".eyepiece"), 0.0, 1000.0)
   circle = tab.bounding_box(css(".pane"))
-  reply(tab, false)
+  reply(tab, false, kind: :colors)
   expect tab.bounding_box(css(".pane")) == circle and tab.bounding_box(css("h2 strong")).y < 0.0
 }
 
@@ -293,13 +294,13 @@ test "an answer is taken back by a tap in the lowest view, and the answers' butt
   places = tab.bounding_boxes(css(".answers button"))
   for (button, window) in [("A bow", 2), ("Take back", 1)] {
     tab.tap(button)
-    wait(300ms)
+    wait_almost(:settling)
     expect progress(tab) == "Window {window} of 120"
     expect tab.bounding_boxes(css(".answers button")) == places
   }
 
   // The keys still answer, though the button that had the focus has been disabled.
-  wait(100ms)
+  wait_the_rest()
   tab.press("y")
   expect progress(tab) == "Window 2 of 120"
 }

@@ -1,9 +1,9 @@
 import test_tabs { BrowserTab, css, wait }
 import ./arcs
 import ./helpers {
-  at_color_report, at_first_window, color_answers, color_in, color_on_page, kept_colors, kept_usual,
-  open_first_window, open_kept, play, play_well, press_at, reply, spot_in, start_another_storm,
-  storm_of,
+  at_color_report, at_first_window, at_last_window, color_answers, color_in, color_on_page,
+  finish_watch, kept_colors, kept_usual, open_first_window, open_kept, play, play_well, press_at,
+  reply, spot_in, start_another_storm, storm_of, wait_out,
 }
 import ./panorama
 import ./round { Round }
@@ -272,7 +272,8 @@ test "a late tap on \"Take back\" leaves the report" {
   tab = open_kept(kept_usual("looking", [false; 39]), size: (360, 640), has_touch: true)
   corner = spot_in(tab, "Take back", across: 0.95, down: 0.95)
   tab.tap("Only cloud")
-  wait(1700ms)
+  wait_out(:pause)
+  wait(450ms)
   press_at(tab, corner)
   expect_report_kept(tab)
 }
@@ -295,10 +296,10 @@ test "a slow second press on a close-up's \"Close\" leaves the report" {
 
 test "\"Another storm\" asks first, and the report stays until that's accepted" {
   set_time_limit(400s)
-  kept = each(kept_usual("looking", [false; 39]), kept_colors("looking", [false; 119]))
+  (kind, kept) = each(at_last_window)
   (width, height) = each((1280, 800), (360, 640))
   tab = open_kept(kept, size: (width, height))
-  reply(tab, false)
+  reply(tab, false, kind: kind, is_last: true)
   book = tab.stored(:local, "logbook") else panic("the watch wasn't entered")
   expect book.split_text("number").list().size == 2
 
@@ -330,7 +331,7 @@ test "a flawless color watch names no color in its report or its line, and an ol
     `{"entries":[{"number":1,"colors":{"headline":{"lost_first":"red"},"red":20,"green":10,"blue":10}}]}`,
   )
 
-  reply(tab, said_yes[119])
+  finish_watch(tab, said_yes[119..], kind: :colors)
   expect headline(tab)
     == "No color goes clearly first "
       + "Red has the highest limit, but you missed none of the red bows, so no color is named. {caution}"
@@ -359,7 +360,7 @@ test "with no limit, the marks are set only against the real ends, and the legen
   set_time_limit(120s)
   kept = kept_usual("looking", twelve_found[..39], storm: 638).replace(":80,", ":148,")
   tab = open_kept(kept)
-  reply(tab, twelve_found[39])
+  finish_watch(tab, twelve_found[39..])
   expect tab.texts(css(".findings p")) == [
     "You followed it to 148°, but it had ended at 119°. The last 29° were plain cloud.",
     "You followed it to 60°, where its strength was 4.5. It went on to 91°.",

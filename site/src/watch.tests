@@ -1,8 +1,9 @@
 import test_tabs { BrowserTab, css, open_blank_tab, open_tab, wait }
 import ./helpers {
-  at_first_window, color_answers, earlier_logbook, expect_drawn, expect_no_color_hint,
-  expect_no_hint, kept_colors, kept_usual, mark_bows, open_first_color_window, open_first_window,
-  open_kept, play_well, reply, start_another_storm, storm_of,
+  at_first_window, at_last_window, color_answers, earlier_logbook, expect_drawn,
+  expect_no_color_hint, expect_no_hint, finish_watch, kept_colors, kept_usual, mark_bows,
+  open_first_color_window, open_first_window, open_kept, play_well, press_answer, reload_report,
+  reply, start_another_storm, storm_of, wait_almost, wait_out, wait_the_rest,
 }
 import ./round { Round }
 
@@ -57,24 +58,23 @@ test "a reload comes back to the waiting window, and the report is the one that 
       tab.reload()
       tab.press("y")
       expect tab.count(css(".shut")) == 1
-      wait(400ms)
+      wait_out(:settling)
       expect_no_hint(tab, number, expected.answers, expected.strength())
       expect_drawn(tab, css(".pane"), Porthole(number, window).pixels(expected.bow()), 16)
     }
 
     says_yes = (expected.bow() else 0) >= 4 or window == 20
-    reply(tab, says_yes)
+    reply(tab, says_yes, is_last: window == 39)
     expected.answer(says_yes)
   }
 
-  tab.reload()
-  wait(400ms)
+  reload_report(tab)
   report = tab.screen()
   expect logged(tab) == ["No. 8", "No. 7"] and report.contains("You followed it to 60°")
   tab.close()
 
   unbroken = open_kept(at_start, logbook: earlier_logbook, browser: "another")
-  for given in expected.answers { reply(unbroken, given.outcome.said_yes) }
+  finish_watch(unbroken, expected.answers.map(given => given.outcome.said_yes))
   expect unbroken.screen() == report
 }
 
@@ -84,8 +84,7 @@ test "a report comes back until another storm is asked for, and is entered in th
   _ = play_well(tab)
   report = tab.screen()
   for _ in 0..2 {
-    tab.reload()
-    wait(400ms)
+    reload_report(tab)
     expect tab.screen() == report
   }
 
@@ -136,7 +135,7 @@ test "giving up asks first, takes no answer meanwhile, and leaves nothing of the
   tab = open_kept(kept_usual("looking", [false; 11]), logbook: earlier_logbook)
   tab.click("Give up this watch")
   tab.press("n")
-  wait(400ms)
+  wait_out(:settling)
   tab.click("Keep watching")
   expect tab.is_visible("Window 12 of 40")
 
@@ -161,7 +160,7 @@ test "a held Enter doesn't give a watch up, and the keys answer again once the q
 }
 
 test "an answer comes to stand behind the question about giving up" {
-  tab = open_kept(kept_usual("looking", [false; 4]), logbook: earlier_logbook)
+  tab = open_kept(kept_usual("looking", [false; 4]))
   tab.press("y")
   wait(300ms)
   tab.click("Give up this watch")
@@ -185,10 +184,10 @@ test "a duplicated tab goes on with its own copy, and a duplicated report isn't 
   twin.press("n")
   tab.reload()
   twin.reload()
-  wait(400ms)
+  wait_out(:settling)
   expect tab.count(css(".yes")) == 1 and twin.count(css(".yes")) == 0
-  reply(tab, false)
-  reply(twin, false)
+  reply(tab, false, is_last: true)
+  reply(twin, false, is_last: true)
   expect logged(open_kept(twin.stored(:tab, "watch"))) == ["No. 9", "No. 8", "No. 7"]
 }
 
@@ -210,11 +209,11 @@ test "a color watch comes back to its waiting window, and ends in the report tha
   replies = color_answers(7, [4, 3, 6])
   tab = open_kept(kept_colors("looking", []), logbook: earlier_logbook)
   tab.resize(667, 320)
-  for says_yes in replies[..61] { reply(tab, says_yes) }
+  for says_yes in replies[..61] { reply(tab, says_yes, kind: :colors) }
   tab.reload()
   tab.press("y")
   expect tab.count(css(".shut")) == 1
-  wait(400ms)
+  wait_out(:settling)
 
   green = turns.round_of(7, :green, replies).answers[20]
   expect tab.is_visible("Window 62 of 120")
@@ -224,14 +223,14 @@ test "a color watch comes back to its waiting window, and ends in the report tha
     expect 0.0 <= box.x <= 667.0 - box.width and 0.0 <= box.y <= 320.0 - box.height
   }
 
-  for says_yes in replies[61..] { reply(tab, says_yes) }
+  finish_watch(tab, replies[61..], kind: :colors)
   report = tab.screen()
   expect report.contains("You lose blue first")
   tab.close()
 
   unbroken = open_kept(kept_colors("looking", []), logbook: earlier_logbook, browser: "another")
   unbroken.resize(667, 320)
-  for says_yes in replies { reply(unbroken, says_yes) }
+  finish_watch(unbroken, replies, kind: :colors)
   expect unbroken.screen() == report
 }
 
@@ -247,39 +246,34 @@ test "an older page's watch and logbook go on, and only a finished color watch a
   tab = open_kept(kept_usual("looking", [false; 17]), logbook: earlier_logbook)
   expect tab.is_visible("Window 18 of 40")
   expect_drawn(tab, css(".pane"), Porthole(7, 17).pixels(Round.after(7, [false; 17]).bow()), 100)
-  for _ in 17..40 { reply(tab, false) }
+  finish_watch(tab, [false; 23])
   older: List<Text> = ["No. 8 Too cautious to tell – 0 0", "No. 7 Sharp sight 3.2 1 66"]
   expect tab.texts(css("tbody tr")) == older
 
   start_another_storm(tab)
   open_first_color_window(tab)
-  for _ in 0..49 { reply(tab, true) }
+  for _ in 0..49 { reply(tab, true, kind: :colors) }
   expect tab.is_visible("Window 50 of 120")
   tab.click("Give up this watch")
   expect tab.has_text(css("dialog"), "Your answers will be lost")
   tab.click("Give up")
 
   open_first_color_window(tab)
-  for says_yes in color_answers(storm_of(tab), [4, 3, 6]) { reply(tab, says_yes) }
+  finish_watch(tab, color_answers(storm_of(tab), [4, 3, 6]), kind: :colors)
   tab.press("n")
-  for _ in 0..2 { tab.reload() }
-  wait(400ms)
+  tab.reload()
+  reload_report(tab)
   expect tab.texts(css("tbody tr"))
     == ["No. 9 You lose blue first Red 4.0, green 3.0, blue 6.0 – –", older[0], older[1]]
 }
 
-// What's kept of a watch of storm 7 that's at its last window.
-const at_last_window: List<Text> = [
-  kept_usual("looking", [false; 39]),
-  kept_colors("looking", List.filled(119, false)),
-]
-
 test "the report and its line wait for the last answer to stand, which a reload doesn't lose" {
   set_time_limit(200s)
-  tab = open_kept(each(at_last_window), logbook: earlier_logbook)
+  (_, kept) = each(at_last_window)
+  tab = open_kept(kept, logbook: earlier_logbook)
   asked = tab.screen()
   tab.press("y")
-  wait(1150ms)
+  wait_almost(:pause)
   tab.press("n")
   expect tab.texts(css("hgroup")).all(words => asked.replace("\n", " ").contains(words))
   expect tab.count(css(".shut")) == 1 and tab.is_disabled("Give up this watch")
@@ -289,7 +283,7 @@ test "the report and its line wait for the last answer to stand, which a reload 
     tab.reload()
     expect tab.browser_messages() == ["Leave site?"]
   } else {
-    wait(100ms)
+    wait_the_rest()
   }
 
   expect logged(tab) == ["No. 8", "No. 7"]
@@ -310,39 +304,39 @@ test "a usual watch's answer is taken back, and its window comes back shut and j
   tab.press("y")
   wait(500ms)
   tab.press("backspace")
-  wait(300ms)
+  wait_almost(:settling)
   tab.press("y")
   expect tab.count(css(".shut")) == 1
-  wait(100ms)
+  wait_the_rest()
   expect tab.count(css(".shut")) == 0
   expect_no_hint(tab, number, [], 24)
   expect_drawn(tab, css(".pane"), Porthole(number, 0).pixels(Round(number).bow()), 100)
 
   // The new answer is on offer for its own full time, and no longer.
   tab.press("n")
-  wait(1150ms)
+  wait_almost(:pause)
   expect tab.is_enabled("Take back") and tab.is_visible("Window 2 of 40")
-  wait(100ms)
+  wait_the_rest()
   tab.press("backspace")
   expect_no_hint(tab, number, Round.after(number, [false]).answers, 24)
 
-  for _ in 1..40 { reply(tab, false) }
+  finish_watch(tab, [false; 39])
   expect tab.has_text(css(".findings > :first-child"), "You followed it to 80°")
   expect tab.has_text(css(".findings > :last-child"), "You followed it to 60°")
 }
 
 // Gives `replies` to a watch of storm 7. At each of the windows in `slips`, it first gives the
 // other answer and takes it back.
-fn play_with_slips(tab: BrowserTab, replies: [Bool], slips: [Int]) {
+fn play_with_slips(tab: BrowserTab, kind: turns.Kind, replies: [Bool], slips: [Int]) {
   for number, says_yes in replies {
     if slips.has(number + 1) {
-      tab.press(if says_yes { "n" } else { "y" })
+      press_answer(tab, not says_yes)
       wait(900ms)
       tab.click("Take back")
       expect tab.count(css(".shut")) == 1
-      wait(400ms)
+      wait_out(:settling)
 
-      color = if replies.size == 120 { turns.Kind.colors.hue_at(number) } else { none }
+      color = kind.hue_at(number)
       waiting = turns.round_of(7, color, replies[..number])
       expect_drawn(tab, css(".pane"), Porthole(7, number).pixels(waiting.bow(), hue: color), 100)
       if color is none {
@@ -352,7 +346,7 @@ fn play_with_slips(tab: BrowserTab, replies: [Bool], slips: [Int]) {
       }
     }
 
-    reply(tab, says_yes)
+    reply(tab, says_yes, kind: kind, is_last: number == replies.size - 1)
   }
 }
 
@@ -369,7 +363,7 @@ test "slips that were taken back leave no trace in a color watch's report or log
   set_time_limit(600s)
   replies = color_answers(7, [4, 3, 6])
   tab = open_kept(kept_colors("looking", []), logbook: earlier_logbook)
-  play_with_slips(tab, replies, [31, 62, 93, 120])
+  play_with_slips(tab, :colors, replies, [31, 62, 93, 120])
   expect tab.texts(css(".figures > :nth-child(2) dd")) == ["65 of 100", "72 of 100", "55 of 100"]
   expect tab.texts(css("tbody tr"))
     == ["No. 8 You lose blue first Red 4.0, green 3.0, blue 6.0 – –", "No. 7 Sharp sight 3.2 1 66"]
@@ -378,7 +372,7 @@ test "slips that were taken back leave no trace in a color watch's report or log
 
   steady =
     open_kept(kept_colors("looking", replies[..119]), logbook: earlier_logbook, browser: "another")
-  reply(steady, replies[119])
+  finish_watch(steady, replies[119..], kind: :colors)
   expect outcome_of(steady) == slipped
 }
 
@@ -388,13 +382,13 @@ test "slips that were taken back leave no trace in a usual watch's report or log
   while not expected.is_over() { expected.answer((expected.bow() else 0) >= 4) }
   replies = expected.answers.map(given => given.outcome.said_yes)
   tab = open_kept(kept_usual("looking", []), logbook: earlier_logbook)
-  play_with_slips(tab, replies, [9, 10, 25, 40])
+  play_with_slips(tab, :usual, replies, [9, 10, 25, 40])
   expect logged(tab) == ["No. 8", "No. 7"]
   slipped = outcome_of(tab)
   tab.close()
 
   steady = open_kept(kept_usual("looking", []), logbook: earlier_logbook, browser: "another")
-  play_with_slips(steady, replies, [])
+  finish_watch(steady, replies)
   expect outcome_of(steady) == slipped
 }
 
@@ -403,8 +397,8 @@ const ten_answers: List<Bool> = [true, false, false, true, true, false, true, fa
 // Gives a color watch of storm 7 the first `count` of those, and doesn't wait after the last.
 fn just_after(count: Int) -> BrowserTab {
   tab = open_kept(kept_colors("looking", []))
-  for says_yes in ten_answers[..count - 1] { reply(tab, says_yes) }
-  tab.press(if ten_answers[count - 1] { "y" } else { "n" })
+  for says_yes in ten_answers[..count - 1] { reply(tab, says_yes, kind: :colors) }
+  press_answer(tab, ten_answers[count - 1])
   tab
 }
 
@@ -420,8 +414,8 @@ test "taking back goes back one answer and no further, and the new one can be ta
   for _ in 0..2 { tab.press("backspace") }
   expect_answered(tab, 9)
 
-  wait(400ms)
-  reply(tab, false)
+  wait_out(:settling)
+  reply(tab, false, kind: :colors)
   wait(1m)
   expect tab.is_visible("Window 11 of 120")
   for _ in 0..2 { tab.press("backspace") }
@@ -435,7 +429,7 @@ test "after a reload, an answer that was taken back stays so, and one that wasn'
   tab.reload()
   expect_answered(tab, 9)
 
-  wait(400ms)
+  wait_out(:settling)
   tab.press("y")
   tab.reload()
   tab.press("backspace")
@@ -449,22 +443,22 @@ test "a reload in a usual watch's pause lets the answer stand, and the ladder mo
   while expected.strength() == 24 {
     says_yes = expected.bow() is not none
     expected.answer(says_yes)
-    tab.press(if says_yes { "y" } else { "n" })
+    press_answer(tab, says_yes)
     tab.reload()
     tab.press("backspace")
     expect_no_hint(tab, 7, expected.answers, expected.strength())
-    wait(400ms)
+    wait_out(:settling)
   }
 }
 
 test "Backspace takes nothing back if it's held or has Ctrl, Alt or Meta, or while giving up is asked" {
   set_time_limit(120s)
   tab = just_after(4)
-  wait(400ms)
+  wait_out(:settling)
   tab.key_down("backspace")
   for says_yes in ten_answers[3..5] {
-    wait(400ms)
-    tab.press(if says_yes { "y" } else { "n" })
+    wait_out(:settling)
+    press_answer(tab, says_yes)
     tab.key_repeat("backspace")
   }
 
@@ -481,7 +475,8 @@ test "Backspace takes nothing back if it's held or has Ctrl, Alt or Meta, or whi
 
 test "a last answer that's taken back finishes nothing, however long its window then waits" {
   set_time_limit(200s)
-  tab = open_kept(each(at_last_window), logbook: earlier_logbook)
+  (its_kind, kept) = each(at_last_window)
+  tab = open_kept(kept, logbook: earlier_logbook)
   asked = tab.screen()
   tab.press("y")
   wait(1s)
@@ -491,8 +486,8 @@ test "a last answer that's taken back finishes nothing, however long its window 
   tab.reload()
   expect tab.screen() == asked and tab.stored(:local, "logbook") == earlier_logbook
 
-  wait(400ms)
-  reply(tab, false)
+  wait_out(:settling)
+  reply(tab, false, kind: its_kind, is_last: true)
   tab.press("backspace")
   expect logged(tab) == ["No. 8", "No. 7"]
 }
@@ -501,8 +496,8 @@ test "a pause that's left over from an answer that was taken back doesn't cut th
   tab = open_kept(kept_usual("looking", [false; 39]), logbook: earlier_logbook)
   tab.press("y")
   tab.press("backspace")
-  wait(400ms)
+  wait_out(:settling)
   tab.press("n")
-  wait(1150ms)
+  wait_almost(:pause)
   expect tab.is_enabled("Take back") and tab.stored(:local, "logbook") == earlier_logbook
 }
