@@ -1,6 +1,7 @@
 import test_tabs { BoundingBox, BrowserTab, css, open_tab, wait }
 import ./helpers {
-  Spot, kept_usual, mark_bows, open_first_window, open_kept, play_well, press_at, spot_in, views,
+  Spot, is_in_sight, kept_usual, mark_bows, open_first_window, open_kept, play_well, press_at,
+  spot_in, views,
 }
 import ./progress { Progress }
 
@@ -112,14 +113,13 @@ test "the briefing leads back to the outer bow's mark, and the header follows al
 }
 
 // Expects the whole sky, the slider and the buttons to be inside a view of this size, and apart.
-fn expect_in_sight(tab: BrowserTab, wide: Int, high: Int) {
+fn expect_sky_in_sight(tab: BrowserTab, wide: Int, high: Int) {
   boxes = tab.bounding_boxes(css(".stage, .dial input, .panel button"))
   expect boxes.size >= 4 and boxes[0].width >= 440.0
   expect (boxes[0].width / boxes[0].height).is_near(1200.0 / 580.0, 0.01)
   for i, box in boxes {
-    is_in_sight = 0.0 <= box.x <= F64(wide) - box.width and 0.0 <= box.y <= F64(high) - box.height
     is_covered = boxes[..i].any(other => other.overlaps(box))
-    expect (wide, high, i, is_in_sight, is_covered) == (wide, high, i, true, false)
+    expect (wide, high, i, is_in_sight(box, wide, high), is_covered) == (wide, high, i, true, false)
   }
 }
 
@@ -130,9 +130,9 @@ test "a phone held sideways shows the whole sky, the slider and the buttons, for
   tab.resize(wide, high)
   tab.click("Follow the bows")
   for bow in Bow.all {
-    expect_in_sight(tab, wide, high)
+    expect_sky_in_sight(tab, wide, high)
     tab.type("Place on the {bow.label}", "74")
-    expect_in_sight(tab, wide, high)
+    expect_sky_in_sight(tab, wide, high)
     tab.click("I can't see it")
   }
 
@@ -151,7 +151,7 @@ test "every view from 667 by 320 up shows the sky and its controls, however it's
       tab.resize(wide, tried)
       for distance in [1000.0, -1000.0] {
         tab.scroll_by(css(".stage"), 0.0, distance)
-        expect_in_sight(tab, wide, tried)
+        expect_sky_in_sight(tab, wide, tried)
       }
     }
   }

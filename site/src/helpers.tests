@@ -1,7 +1,8 @@
 // Steps that the page tests share.
 import json
-import test_tabs { BrowserTab, css, open_blank_tab, open_tab, wait }
-import ./round { Answer, Round }
+import test_tabs { BoundingBox, BrowserTab, css, open_blank_tab, open_tab, wait }
+import ./round { Round }
+import ./scoring { Assessment }
 import ./spectrum { Hue }
 import ./turns { Kind }
 
@@ -159,23 +160,54 @@ fn words_of(tab: BrowserTab) -> Text {
 
 // Expects all that the page says, and every tick, to follow from the earlier answers alone. So none
 // of it can tell whether the waiting window has a bow.
-pub fn expect_no_hint(tab: BrowserTab, storm: Int, answers: [Answer], strength: Int) {
+pub fn expect_no_hint(
+  tab: BrowserTab,
+  storm: Int,
+  said_yes: [Bool],
+  strength: Int,
+  kind: Kind = :usual,
+  is_on_offer: Bool = false,
+) {
+  color = ["red", "green", "blue"][said_yes.size % 3]
+  (parts, question, windows, bow) = match kind {
+    :usual => ("Follow Look Reveal", "bow in this window", 40, "bow")
+    :colors => ("Look Reveal", "{color} bow here", 120, "{color} bow")
+  }
+
   expect words_of(tab) == """
     at /
-    The Last of the Rainbow Follow Look Reveal Storm {storm}
-    Is there any bow in this window?
-    Window {answers.size + 1} of 40
+    The Last of the Rainbow {parts} Storm {storm}
+    Is there any {question}?
+    Window {said_yes.size + 1} of {windows}
     (A window of cloud)
     [A bow: A bowY] [Only cloud: Only cloudN]
-    [Take back, disabled]
-    If there's a bow, its strength is
+    [Take back{if is_on_offer { "" } else { ", disabled" }}]
+    If there's a {bow}, its strength is
     24\n14\n9\n6\n4\n3\n2\n1
     [Give up this watch]
     """
 
   expect tab.texts(css(".ladder [aria-current=true]")) == ["{strength}"]
-  expect tab.count(css(".answered")) == answers.size
-  expect tab.count(css(".yes")) == answers.count(answer => answer.outcome.said_yes)
+  expect tab.count(css(".answered")) == said_yes.size
+  expect tab.count(css(".yes")) == said_yes.count(said => said)
+}
+
+pub fn said_in(round: Round) -> List<Bool> { round.answers.map(answer => answer.outcome.said_yes) }
+
+// Plays a round with no page. `says_yes` is given the round so far.
+pub fn played_round(storm: Int, says_yes: fn(Round) -> Bool) -> Round {
+  var round = Round(storm)
+  while not round.is_over() { round.answer(says_yes(round)) }
+  round
+}
+
+// Says yes to the first `found` bows, and to the last `imagined` empty windows.
+pub fn assessment_with(found: Int, imagined: Int) -> Assessment {
+  scoring.assess(played_round(1, round => {
+    bows = round.answers.count(answer => answer.outcome.has_bow)
+    empties = round.answers.size - bows
+    if round.bow() is none { empties >= 20 - imagined } else { bows < found }
+  }))
 }
 
 // Answers every window, and returns a round that got the same answers. `says_yes` is given the
@@ -184,7 +216,7 @@ pub fn play(tab: BrowserTab, says_yes: fn(Int, Int) -> Bool) -> Round {
   storm = storm_of(tab)
   var round = Round(storm)
   while not round.is_over() {
-    expect_no_hint(tab, storm, round.answers, round.strength())
+    expect_no_hint(tab, storm, said_in(round), round.strength())
     answer = says_yes(round.answers.size, round.bow() else 0)
     reply(tab, answer, is_last: round.answers.size == 39)
     round.answer(answer)
@@ -220,33 +252,6 @@ pub fn open_first_color_window(tab: BrowserTab) {
   open_first_window(tab)
 }
 
-// Like `expect_no_hint`, for a color watch.
-pub fn expect_no_color_hint(
-  tab: BrowserTab,
-  storm: Int,
-  said_yes: [Bool],
-  strength: Int,
-  is_on_offer: Bool = false,
-) {
-  color = ["red", "green", "blue"][said_yes.size % 3]
-  expect words_of(tab) == """
-    at /
-    The Last of the Rainbow Look Reveal Storm {storm}
-    Is there any {color} bow here?
-    Window {said_yes.size + 1} of 120
-    (A window of cloud)
-    [A bow: A bowY] [Only cloud: Only cloudN]
-    [Take back{if is_on_offer { "" } else { ", disabled" }}]
-    If there's a {color} bow, its strength is
-    24\n14\n9\n6\n4\n3\n2\n1
-    [Give up this watch]
-    """
-
-  expect tab.texts(css(".ladder [aria-current=true]")) == ["{strength}"]
-  expect tab.count(css(".answered")) == said_yes.size
-  expect tab.count(css(".yes")) == said_yes.count(said => said)
-}
-
 // A place in the view, in pixels from its top left corner.
 pub data Spot { x: F64, y: F64 }
 
@@ -271,6 +276,11 @@ pub fn press_at(tab: BrowserTab, spot: Spot, is_touch: Bool = true, held: Durati
     wait(held)
     tab.pointer_up()
   }
+}
+
+// Whether all of `box` is in a view of this size.
+pub fn is_in_sight(box: BoundingBox, width: Int, height: Int) -> Bool {
+  0.0 <= box.x <= F64(width) - box.width and 0.0 <= box.y <= F64(height) - box.height
 }
 
 // Expects the heading in `part`, and the first line under it, to be inside both `part` and a view

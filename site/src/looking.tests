@@ -1,9 +1,8 @@
 import test_tabs { BrowserTab, css, open_blank_tab, open_tab, role, wait }
 import ./helpers {
-  Timer, at_first_window, color_answers, color_in, color_on_page, expect_drawn,
-  expect_no_color_hint, expect_words_in_sight, mark_bows, open_first_color_window,
-  open_first_window, open_kept, press_answer, reply, storm_of, views, wait_almost, wait_out,
-  wait_the_rest,
+  Timer, at_first_window, color_answers, color_in, color_on_page, expect_drawn, expect_no_hint,
+  expect_words_in_sight, is_in_sight, mark_bows, open_first_color_window, open_first_window,
+  open_kept, press_answer, reply, storm_of, views, wait_almost, wait_out, wait_the_rest,
 }
 import ./porthole { side }
 import ./turns
@@ -142,7 +141,7 @@ test "the keys answer nothing until a window is open" {
 
 // Expects the whole circle, at its own size, and both answers to be inside a view of this size, and
 // "Take back" too if it's at least 667 wide.
-fn expect_in_sight(tab: BrowserTab, width: Int, height: Int) {
+fn expect_circle_in_sight(tab: BrowserTab, width: Int, height: Int) {
   [circle, yes, no, back] =
     tab.bounding_boxes(css(".pane, .replies button")) else panic("one is hidden")
   expect not back.overlaps(circle) and not back.overlaps(yes) and not back.overlaps(no)
@@ -155,9 +154,7 @@ fn expect_in_sight(tab: BrowserTab, width: Int, height: Int) {
     ("Take back", back),
   ] {
     if name == "Take back" and width < 667 { continue }
-    is_in_sight =
-      0.0 <= box.x <= F64(width) - box.width and 0.0 <= box.y <= F64(height) - box.height
-    expect (width, height, name, is_in_sight) == (width, height, name, true)
+    expect (width, height, name, is_in_sight(box, width, height)) == (width, height, name, true)
   }
 }
 
@@ -169,7 +166,7 @@ test "a phone held sideways shows the circle and its buttons at every window" {
   mark_bows(tab, 80, 60)
   open_first_window(tab)
   for number in 0..window_count {
-    expect_in_sight(tab, width, height)
+    expect_circle_in_sight(tab, width, height)
     reply(tab, number % 2 == 0, is_last: number == 39)
   }
 }
@@ -185,7 +182,7 @@ test "every view from 667 by 320 up shows the circle and its buttons, however it
       tab.resize(width, tried)
       for distance in [1000.0, -1000.0] {
         tab.scroll_by(css(".eyepiece"), 0.0, distance)
-        expect_in_sight(tab, width, tried)
+        expect_circle_in_sight(tab, width, tried)
       }
     }
   }
@@ -234,8 +231,8 @@ test "each of a color watch's windows names its color, and has only that color's
   for number, says_yes in said_yes {
     (bow, strength) = (rounds[number % 3].bow(), rounds[number % 3].strength())
     expect number > 3 or strength == 24
-    expect_no_color_hint(tab, storm, said_yes[..number], strength, is_on_offer: number > 0)
-    expect_in_sight(tab, 667, 320)
+    expect_no_hint(tab, storm, said_yes[..number], strength, kind: :colors, is_on_offer: number > 0)
+    expect_circle_in_sight(tab, 667, 320)
 
     porthole = Porthole(storm, number)
     (x, y) = (porthole.crossing.x, porthole.crossing.y)
@@ -258,9 +255,9 @@ test "each color's name is in sight with the circle and both buttons, and moves 
     tab.resize(width, height)
     circle = tab.bounding_box(css(".pane"))
     for _ in Hue.all {
-      expect_in_sight(tab, width, height)
+      expect_circle_in_sight(tab, width, height)
       name = tab.bounding_box(css("h2 strong"))
-      expect 0.0 <= name.x <= F64(width) - name.width and 0.0 <= name.y <= F64(height) - name.height
+      expect is_in_sight(name, width, height)
       expect tab.bounding_box(css(".pane")) == circle and not name.overlaps(circle)
       reply(tab, false, kind: :colors)
     }
@@ -272,7 +269,7 @@ test "the color's name is in sight on an upright phone that was scrolled to leav
   tab.resize(375, 550)
   open_first_color_window(tab)
   expect tab.bounding_box(css("h2 strong")).y >= 0.0
-  expect_in_sight(tab, 375, 550)
+  expect_circle_in_sight(tab, 375, 550)
 
   // Later windows leave the page wherever it's been scrolled.
   tab.scroll_by(css(".eyepiece"), 0.0, 1000.0)
@@ -289,7 +286,7 @@ test "an answer is taken back by a tap in the lowest view, and the answers' butt
   tab.visit("/")
   tab.resize(width, height)
   open_first_color_window(tab)
-  expect_in_sight(tab, width, height)
+  expect_circle_in_sight(tab, width, height)
   expect tab.bounding_box(css("h2 strong")).y >= 0.0
   places = tab.bounding_boxes(css(".answers button"))
   for (button, window) in [("A bow", 2), ("Take back", 1)] {
@@ -341,5 +338,5 @@ test "in every view a briefing opens at its words, however the page was scrolled
   expect_words_in_sight(tab, "main", height)
   tab.press("enter")
   expect progress(tab) == "Window 1 of {kind.window_count}"
-  expect_in_sight(tab, width, height)
+  expect_circle_in_sight(tab, width, height)
 }

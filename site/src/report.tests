@@ -1,12 +1,11 @@
 import test_tabs { BrowserTab, css, wait }
 import ./arcs
 import ./helpers {
-  at_color_report, at_first_window, at_last_window, color_answers, color_in, color_on_page,
-  finish_watch, kept_colors, kept_usual, open_first_window, open_kept, play, play_well, press_at,
-  reply, spot_in, start_another_storm, storm_of, wait_out,
+  assessment_with, at_color_report, at_first_window, at_last_window, color_answers, color_in,
+  color_on_page, finish_watch, kept_colors, kept_usual, open_first_window, open_kept, play,
+  play_well, press_at, reply, spot_in, start_another_storm, storm_of, wait_out,
 }
 import ./panorama
-import ./round { Round }
 import ./turns
 
 with test_tabs
@@ -56,18 +55,6 @@ fn is_true_of(result: Assessment, sentence: Str) -> Bool {
     else =>
       ["Next time, ", "Try a ", "A darker room may "].any(start => sentence.starts_with(start))
   }
-}
-
-// Says yes to the first `found` bows, and to the last `imagined` empty windows.
-fn assessment_with(found: Int, imagined: Int) -> Assessment {
-  var round = Round(1)
-  while not round.is_over() {
-    bows = round.answers.count(answer => answer.outcome.has_bow)
-    empties = round.answers.size - bows
-    round.answer(if round.bow() is none { empties >= 20 - imagined } else { bows < found })
-  }
-
-  scoring.assess(round)
 }
 
 test "every sentence of an explanation is true, whatever was found and imagined" {

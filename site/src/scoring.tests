@@ -1,17 +1,16 @@
 import random
+import ./helpers { assessment_with, played_round }
 
 // Plays a round as someone who sees three bows in four at `sight`, and who says yes at the rate
 // `eagerness` when they see nothing and the ladder is below `guesses_below`. Their curve is
 // logistic, unlike the one that's fitted.
 pub fn watch(seed: Int, sight: F64, eagerness: F64, guesses_below: F64 = 25.0) -> Assessment {
-  var round = Round(seed), rng = random.stream(seed, 1)
-  while not round.is_over() {
+  var rng = random.stream(seed, 1)
+  assess(played_round(seed, round => {
     odds = 3.0 * (F64(round.bow() else 0) / sight).powi(4)
     sees = rng.chance(odds / (1.0 + odds))
-    round.answer(sees or (F64(round.strength()) < guesses_below and rng.chance(eagerness)))
-  }
-
-  assess(round)
+    sees or (F64(round.strength()) < guesses_below and rng.chance(eagerness))
+  }))
 }
 
 fn crowd(sight: F64, eagerness: F64) -> List<Assessment> {
@@ -27,9 +26,7 @@ test "someone who is always right reaches the faintest bows" {
 }
 
 fn flawless_watch(storm: Int) -> Assessment {
-  var round = Round(storm)
-  while not round.is_over() { round.answer(round.bow() is not none) }
-  assess(round)
+  assess(played_round(storm, round => round.bow() is not none))
 }
 
 test "someone who is always right is called sharp, whatever the storm" (storm: Int) {
@@ -41,8 +38,7 @@ test "a storm whose first shuffle has long runs of bows still lets sharp sight s
 }
 
 test "someone who finds every bow of 4, and none fainter, has a limit of 4" {
-  var round = Round(each(0..20))
-  while not round.is_over() { round.answer((round.bow() else 0) >= 4) }
+  round = played_round(each(0..20), so_far => (so_far.bow() else 0) >= 4)
   limit = assess(round).limit else panic("no limit was found")
   expect 40 <= limit <= 41
 }
@@ -50,12 +46,7 @@ test "someone who finds every bow of 4, and none fainter, has a limit of 4" {
 // Sees every bow of strength `sight` or more, and says yes to every window once the ladder is
 // lower.
 fn hopeful_watch(storm: Int, sight: Int) -> Assessment {
-  var round = Round(storm)
-  while not round.is_over() {
-    round.answer(round.bow() is not none or round.strength() < sight)
-  }
-
-  assess(round)
+  assess(played_round(storm, round => round.bow() is not none or round.strength() < sight))
 }
 
 test "saying yes to every window at strength 2 isn't seeing bows of 2" {
@@ -63,19 +54,8 @@ test "saying yes to every window at strength 2 isn't seeing bows of 2" {
   expect result.limit == 30 and result.verdict == :steady
 }
 
-// Finds all 20 bows, and imagines one in each of the last `imagined` empty windows.
-fn all_found(imagined: Int) -> Assessment {
-  var round = Round(1), empties = 0
-  while not round.is_over() {
-    if round.bow() is none { empties += 1 }
-    round.answer(round.bow() is not none or empties > 20 - imagined)
-  }
-
-  assess(round)
-}
-
 test "a lead of seven over chance is the least that earns a score" {
-  expect all_found(13).score > 0 and all_found(14).score == 0
+  expect assessment_with(20, 13).score > 0 and assessment_with(20, 14).score == 0
 }
 
 test "the same answer to every window scores nothing" (seed: Int) {

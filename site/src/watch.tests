@@ -1,9 +1,9 @@
 import test_tabs { BrowserTab, css, open_blank_tab, open_tab, wait }
 import ./helpers {
-  at_first_window, at_last_window, color_answers, earlier_logbook, expect_drawn,
-  expect_no_color_hint, expect_no_hint, finish_watch, kept_colors, kept_usual, mark_bows,
-  open_first_color_window, open_first_window, open_kept, play_well, press_answer, reload_report,
-  reply, start_another_storm, storm_of, wait_almost, wait_out, wait_the_rest,
+  at_first_window, at_last_window, color_answers, earlier_logbook, expect_drawn, expect_no_hint,
+  finish_watch, is_in_sight, kept_colors, kept_usual, mark_bows, open_first_color_window,
+  open_first_window, open_kept, play_well, played_round, press_answer, reload_report, reply,
+  said_in, start_another_storm, storm_of, wait_almost, wait_out, wait_the_rest,
 }
 import ./round { Round }
 
@@ -59,7 +59,7 @@ test "a reload comes back to the waiting window, and the report is the one that 
       tab.press("y")
       expect tab.count(css(".shut")) == 1
       wait_out(:settling)
-      expect_no_hint(tab, number, expected.answers, expected.strength())
+      expect_no_hint(tab, number, said_in(expected), expected.strength())
       expect_drawn(tab, css(".pane"), Porthole(number, window).pixels(expected.bow()), 16)
     }
 
@@ -74,7 +74,7 @@ test "a reload comes back to the waiting window, and the report is the one that 
   tab.close()
 
   unbroken = open_kept(at_start, logbook: earlier_logbook, browser: "another")
-  finish_watch(unbroken, expected.answers.map(given => given.outcome.said_yes))
+  finish_watch(unbroken, said_in(expected))
   expect unbroken.screen() == report
 }
 
@@ -171,8 +171,8 @@ test "an answer comes to stand behind the question about giving up" {
   expect tab.is_disabled("Take back")
 
   tab.press("backspace")
-  five = Round.after(7, [false, false, false, false, true])
-  expect_no_hint(tab, 7, five.answers, five.strength())
+  five = [false, false, false, false, true]
+  expect_no_hint(tab, 7, five, Round.after(7, five).strength())
 }
 
 // A browser duplicates a tab by copying what it has kept.
@@ -217,10 +217,10 @@ test "a color watch comes back to its waiting window, and ends in the report tha
 
   green = turns.round_of(7, :green, replies).answers[20]
   expect tab.is_visible("Window 62 of 120")
-  expect_no_color_hint(tab, 7, replies[..61], green.strength)
+  expect_no_hint(tab, 7, replies[..61], green.strength, kind: :colors)
   expect_drawn(tab, css(".pane"), Porthole(7, 61).pixels(green.bow(), hue: :green), 100)
   for box in tab.bounding_boxes(css("h2 strong, .pane, .answers button")) {
-    expect 0.0 <= box.x <= 667.0 - box.width and 0.0 <= box.y <= 320.0 - box.height
+    expect is_in_sight(box, 667, 320)
   }
 
   finish_watch(tab, replies[61..], kind: :colors)
@@ -318,7 +318,7 @@ test "a usual watch's answer is taken back, and its window comes back shut and j
   expect tab.is_enabled("Take back") and tab.is_visible("Window 2 of 40")
   wait_the_rest()
   tab.press("backspace")
-  expect_no_hint(tab, number, Round.after(number, [false]).answers, 24)
+  expect_no_hint(tab, number, [false], 24)
 
   finish_watch(tab, [false; 39])
   expect tab.has_text(css(".findings > :first-child"), "You followed it to 80°")
@@ -339,11 +339,7 @@ fn play_with_slips(tab: BrowserTab, kind: turns.Kind, replies: [Bool], slips: [I
       color = kind.hue_at(number)
       waiting = turns.round_of(7, color, replies[..number])
       expect_drawn(tab, css(".pane"), Porthole(7, number).pixels(waiting.bow(), hue: color), 100)
-      if color is none {
-        expect_no_hint(tab, 7, waiting.answers, waiting.strength())
-      } else {
-        expect_no_color_hint(tab, 7, replies[..number], waiting.strength())
-      }
+      expect_no_hint(tab, 7, replies[..number], waiting.strength(), kind: kind)
     }
 
     reply(tab, says_yes, kind: kind, is_last: number == replies.size - 1)
@@ -378,9 +374,7 @@ test "slips that were taken back leave no trace in a color watch's report or log
 
 test "slips that were taken back leave no trace in a usual watch's report or logbook" {
   set_time_limit(400s)
-  var expected = Round(7)
-  while not expected.is_over() { expected.answer((expected.bow() else 0) >= 4) }
-  replies = expected.answers.map(given => given.outcome.said_yes)
+  replies = said_in(played_round(7, so_far => (so_far.bow() else 0) >= 4))
   tab = open_kept(kept_usual("looking", []), logbook: earlier_logbook)
   play_with_slips(tab, :usual, replies, [9, 10, 25, 40])
   expect logged(tab) == ["No. 8", "No. 7"]
@@ -405,7 +399,14 @@ fn just_after(count: Int) -> BrowserTab {
 // Expects the next window to be waiting, with just the first `count` of those answers behind it.
 fn expect_answered(tab: BrowserTab, count: Int, is_on_offer: Bool = false) {
   waiting = turns.round_of(7, turns.Kind.colors.hue_at(count), ten_answers[..count])
-  expect_no_color_hint(tab, 7, ten_answers[..count], waiting.strength(), is_on_offer: is_on_offer)
+  expect_no_hint(
+    tab,
+    7,
+    ten_answers[..count],
+    waiting.strength(),
+    kind: :colors,
+    is_on_offer: is_on_offer,
+  )
 }
 
 test "taking back goes back one answer and no further, and the new one can be taken back too" {
@@ -446,7 +447,7 @@ test "a reload in a usual watch's pause lets the answer stand, and the ladder mo
     press_answer(tab, says_yes)
     tab.reload()
     tab.press("backspace")
-    expect_no_hint(tab, 7, expected.answers, expected.strength())
+    expect_no_hint(tab, 7, said_in(expected), expected.strength())
     wait_out(:settling)
   }
 }
