@@ -74,7 +74,8 @@ pub const earlier_logbook =
   `{"entries":[{"number":7,"verdict":"sharp","limit":32,"score":66,"imagined":1}]}`
 
 // Opens a tab that has `kept` as its watch, and waits for any window to open. With no `logbook`,
-// the browser's is left as it is.
+// the browser's is left as it is. A touch screen takes the test straight to Chromium, which
+// loads a color watch's report much sooner than the simulated browser does.
 pub fn open_kept(
   kept: Str?,
   logbook: Str? = none,

@@ -374,7 +374,7 @@ fn with_half_the_red_bows(faintest: [Int; 3]) -> List<Bool> {
 test "a watcher who found every other red bow is told why there's no limit for red" {
   set_time_limit(180s)
   said_yes = with_half_the_red_bows([1, 4, 4])
-  tab = open_kept(kept_colors("report", said_yes, storm: 936))
+  tab = open_kept(kept_colors("report", said_yes, storm: 936), has_touch: true)
   expect figures(tab)[..3] == ["Not measured", "0 of 100", "10 of 20"]
   expect figures(tab)[4] == "4.0 parts in 255" and figures(tab)[8] == "4.0 parts in 255"
   expect tab.texts(css(".summary hgroup"))[0] == "Red: Too cautious to tell {told_apart}"
@@ -387,7 +387,7 @@ test "a watcher who found every other red bow is told why there's no limit for r
 test "two colors that are too cautious to tell are each given their own reason" {
   set_time_limit(180s)
   said_yes = with_half_the_red_bows([1, 25, 1])
-  tab = open_kept(kept_colors("report", said_yes, storm: 936))
+  tab = open_kept(kept_colors("report", said_yes, storm: 936), has_touch: true)
   expect figures(tab)[2] == "10 of 20" and figures(tab)[6] == "0 of 20"
   expect figures(tab)[8..10] == ["1.0 parts in 255", "100 of 100"]
   expect headline(tab)
@@ -412,7 +412,7 @@ test "only a color report explains its colors, and only a usual one shows the wi
     ),
   )
 
-  tab = open_kept(kept)
+  tab = open_kept(kept, has_touch: true)
   tab.click("How this was measured")
   expect tab.has_text(css("details"), "Each color is measured by itself") == not is_usual
   expect tab.is_visible("What was really there") == is_usual
