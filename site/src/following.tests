@@ -1,7 +1,7 @@
 import test_tabs { BoundingBox, BrowserTab, css, open_tab, wait }
 import ./helpers {
-  Spot, is_in_sight, kept_usual, mark_bows, open_first_window, open_kept, play_well, press_at,
-  spot_in, views,
+  Spot, is_in_sight, kept_usual, mark_bows, open_first_window, open_kept, opening, play_well,
+  press_at, spot_in, views,
 }
 import ./progress { Progress }
 

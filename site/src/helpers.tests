@@ -28,6 +28,11 @@ pub fn storm_of(tab: BrowserTab) -> Int {
   digits.to_int() else panic("the storm has no number")
 }
 
+pub const opening = "Where does a rainbow end?"
+
+// The numbers in the logbook, from its top.
+pub fn logged(tab: BrowserTab) -> List<Text> { tab.texts(css("tbody tr > :first-child")) }
+
 pub fn mark_bows(tab: BrowserTab, inner: Int, outer: Int) {
   tab.click("Follow the bows")
   tab.type("Place on the inner bow", "{inner}")
@@ -128,6 +133,12 @@ pub fn reload_report(tab: BrowserTab) {
 pub fn start_another_storm(tab: BrowserTab) {
   tab.click("Another storm")
   tab.click("Start another storm")
+}
+
+// Expects storm 7's report to be there, once any question has been declined.
+pub fn expect_report_kept(tab: BrowserTab) {
+  tab.press("escape")
+  expect storm_of(tab) == 7 and tab.count(css(".verdict")) == 1 and tab.count(css("dialog")) == 0
 }
 
 pub fn color_on_page(tab: BrowserTab, target: Str, x: Int, y: Int) -> List<Int> {

@@ -1,6 +1,6 @@
 import test_tabs { css, role }
 import ./helpers {
-  color_answers, earlier_logbook, kept_usual, mark_bows, open_first_window, open_kept, play,
+  color_answers, earlier_logbook, kept_usual, logged, mark_bows, open_first_window, open_kept, play,
   play_well, reply,
 }
 
@@ -55,7 +55,7 @@ test "sorting by a figure puts a color watch last, and changes nothing that's st
     ("Score", [7, 9, 8]),
   ] {
     tab.click(role(:button, column))
-    expect tab.texts(css("tbody tr > :first-child")) == order.map(number => "No. {number}")
+    expect logged(tab) == order.map(number => "No. {number}")
   }
 
   expect tab.is_visible("Verdict") and tab.count(role(:button, "Verdict")) == 0

@@ -1,9 +1,9 @@
 import test_tabs { BrowserTab, css, wait }
 import ./arcs
 import ./helpers {
-  assessment_with, at_color_report, at_first_window, at_last_window, color_answers, color_in,
-  color_on_page, finish_watch, kept_colors, kept_usual, open_first_window, open_kept, play,
-  play_well, press_at, reply, spot_in, start_another_storm, storm_of, wait_out,
+  assessment_with, at_color_report, at_first_window, color_answers, color_in, color_on_page,
+  expect_report_kept, finish_watch, kept_colors, kept_usual, open_first_window, open_kept, play,
+  play_well, press_at, spot_in, start_another_storm, storm_of, wait_out,
 }
 import ./panorama
 import ./turns
@@ -248,12 +248,6 @@ test "a color watch's report fits a phone, even with its longest headline" {
   expect not tab.overflows_horizontally(css("html"))
 }
 
-// Expects storm 7's report to be there, once any question has been declined.
-fn expect_report_kept(tab: BrowserTab) {
-  tab.press("escape")
-  expect storm_of(tab) == 7 and tab.count(css(".verdict")) == 1 and tab.count(css("dialog")) == 0
-}
-
 test "a late tap on \"Take back\" leaves the report" {
   set_time_limit(120s)
   tab = open_kept(kept_usual("looking", [false; 39]), size: (360, 640), has_touch: true)
@@ -279,33 +273,6 @@ test "a slow second press on a close-up's \"Close\" leaves the report" {
   }
 
   expect_report_kept(tab)
-}
-
-test "\"Another storm\" asks first, and the report stays until that's accepted" {
-  set_time_limit(400s)
-  (kind, kept) = each(at_last_window)
-  (width, height) = each((1280, 800), (360, 640))
-  tab = open_kept(kept, size: (width, height))
-  reply(tab, false, kind: kind, is_last: true)
-  book = tab.stored(:local, "logbook") else panic("the watch wasn't entered")
-  expect book.split_text("number").list().size == 2
-
-  tab.double_click("Another storm")
-  expect tab.has_text(css("dialog"), "This report can't be opened again.")
-  tab.reload()
-  expect_report_kept(tab)
-
-  for key in ["escape", "enter"] {
-    tab.press_in("Another storm", "enter")
-    expect tab.is_focused("Keep the report")
-    tab.press(key)
-    expect tab.count(css("dialog")) == 0
-    expect_report_kept(tab)
-  }
-
-  start_another_storm(tab)
-  expect tab.is_visible("Where does a rainbow end?") and storm_of(tab) != 7
-  expect tab.stored(:local, "logbook") == book
 }
 
 test "a flawless color watch names no color in its report or its line, and an older line stays" {
