@@ -46,7 +46,7 @@ pub view Report(result: Result) {
         />
       </label>
       // A late tap that was meant for the last window would land here.
-      <button class="primary" disabled={watch.is_shut} on.click={watch.leave_report()}>
+      <button class="primary" disabled={watch.is_settling} on.click={watch.leave_report()}>
         <Icon name={icons.cloud_rain}/>"Another storm"
       </button>
     </footer>

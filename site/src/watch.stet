@@ -15,6 +15,9 @@ import ./scoring
 import ./spectrum { Hue }
 import ./turns
 
+// How long a window or a report takes to settle, once it has come up.
+const settling_time = 350ms
+
 // How long a paused watch waits before its latest answer stands.
 const pause_time = 1200ms
 
@@ -53,9 +56,12 @@ pub fn answers_in(round_hue: Hue?) -> List<Answer> {
   turns.round_of(@storm, round_hue, @said_yes).answers
 }
 
-// Each window is shut for a moment before it opens. A second press can't answer one unseen, and its
-// cloud can't be compared with the last.
-pub live is_shut = open_window.running or kept.current.is_paused()
+// A press that comes now was probably meant for the window before.
+pub live is_settling = settle.running
+
+// A window is shut while it settles. A second press can't answer one unseen, and its cloud can't be
+// compared with the last.
+pub live is_shut = @is_settling or kept.current.is_paused()
 
 task paint_scene {
   restart on @storm
@@ -71,11 +77,10 @@ task paint_scene {
 task come_back {
   loop {
     if @can_take_back { let_stand() }
-    if @phase == :looking { open_window() }
+    if @phase == :looking { settle() }
     await Window.wait_for(["pageshow"])
     storm_left = @storm
-    give_up.stop()
-    leave_report.stop()
+    ask_to_start_over.stop()
     kept.catch_up()
     if @storm != storm_left { @scene = none }
   }
@@ -88,40 +93,47 @@ task guard_unfinished_watch {
   await router.ask_before_leaving("Leave this watch unfinished?")
 }
 
+pub fn give_up() {
+  lost = if @kind == :usual { "marks and answers" } else { "answers" }
+  ask_to_start_over(Prompt {
+    title: "Give up this watch?",
+    detail: "Your {lost} will be lost, and nothing will go in your logbook.",
+    accept: "Give up",
+    decline: "Keep watching",
+  })
+}
+
+pub fn leave_report() {
+  ask_to_start_over(Prompt {
+    title: "Start another storm?",
+    detail: "This report can't be opened again.",
+    accept: "Start another storm",
+    decline: "Keep the report",
+  })
+}
+
+data Prompt { title: Text, detail: Text, accept: Text, decline: Text }
+
+action ask_to_start_over(prompt: Prompt) {
+  skip if running
+
+  is_sure = await dialog.confirm(
+    prompt.title,
+    detail: prompt.detail,
+    accept: prompt.accept,
+    decline: prompt.decline,
+    is_destructive: true,
+  )
+
+  if is_sure { start_over() }
+}
+
+// This is public only so that a claim in app.stet can name it.
 pub fn start_over() {
   // This can be any storm but the one that has just been revealed.
   next = (@storm + 1 + Random.below(storm_count - 1)) % storm_count
   kept.change(it => it = Progress(next))
   @scene = none
-}
-
-pub action give_up() {
-  skip if running
-
-  lost = if @kind == :usual { "marks and answers" } else { "answers" }
-  is_sure = await dialog.confirm(
-    "Give up this watch?",
-    detail: "Your {lost} will be lost, and nothing will go in your logbook.",
-    accept: "Give up",
-    decline: "Keep watching",
-    is_destructive: true,
-  )
-
-  if is_sure { start_over() }
-}
-
-pub action leave_report() {
-  skip if running
-
-  is_sure = await dialog.confirm(
-    "Start another storm?",
-    detail: "This report can't be opened again.",
-    accept: "Start another storm",
-    decline: "Keep the report",
-    is_destructive: true,
-  )
-
-  if is_sure { start_over() }
 }
 
 pub fn choose_colors() { kept.change(it => it.choose_colors()) }
@@ -130,39 +142,40 @@ pub fn go_back() { kept.change(it => it.go_back()) }
 
 pub fn go_on() {
   kept.change(it => it.go_on())
-  if @phase == :looking { open_window() }
+  if @phase == :looking { settle() }
 }
 
 pub fn answer(says_yes: Bool) {
-  if @is_shut or give_up.running { return }
+  if @is_shut or ask_to_start_over.running { return }
   kept.change(it => it.answer(says_yes))
-  open_window()
-  if kept.current.is_paused() { pause() }
+  settle()
+  if kept.current.is_paused() { let_stand_after_pause() }
 }
 
 pub fn take_back() {
-  if not @can_take_back or give_up.running { return }
+  if not @can_take_back or ask_to_start_over.running { return }
   kept.change(it => it.take_back())
-  open_window()
+  settle()
 }
 
-action pause() {
+action settle() {
+  restart if running
+
+  await sleep(settling_time)
+}
+
+action let_stand_after_pause() {
   restart if running
 
   await sleep(pause_time)
   if kept.current.is_paused() { let_stand() }
 }
 
+// This is public only so that a claim in app.stet can name it.
 pub fn let_stand() {
   is_finished = kept.change(it => it.let_stand())
   if is_finished {
-    open_window()  // A late tap that was meant for the last window mustn't land on the report.
+    settle()
     logbook.record(@result else panic("a finished watch has no result"))
   }
-}
-
-action open_window() {
-  restart if running
-
-  await sleep(350ms)
 }
