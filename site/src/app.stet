@@ -39,8 +39,7 @@ view Page() {
   fn press(event: KeyEvent) {
     if watch.phase != :looking { return }
 
-    // A held Enter would answer window after window, and a held letter may start a search.
-    if event.repeat and event.key is "y" | "Y" | "n" | "N" | "Enter" {
+    if keys.is_held_answer(event) {
       event.prevent_default()
     } else if keys.answer_of(event) is some(says_yes) {
       event.prevent_default()

@@ -8,12 +8,9 @@ pub fn answer_of(press: KeyEvent) -> Bool? {
   claim if is_plain and press.key is "y" | "Y" { result == true }
   claim if is_plain and press.key is "n" | "N" { result == false }
 
-  if press.repeat or press.ctrl or press.alt or press.meta { return none }
-  match press.key {
-    "y" | "Y" => true
-    "n" | "N" => false
-    else => if is_non_latin_letter(press.key) { answer_at(press.code) } else { none }
-  }
+  if not is_plain_press(press) { return none }
+  if answer_typed(press.key) is some(says_yes) { return says_yes }
+  if is_non_latin_letter(press.key) { answer_at(press.code) } else { none }
 }
 
 pub fn takes_back(press: KeyEvent) -> Bool {
@@ -23,7 +20,23 @@ pub fn takes_back(press: KeyEvent) -> Bool {
     result == (press.key == "Backspace")
   }
 
-  press.key == "Backspace" and not (press.repeat or press.ctrl or press.alt or press.meta)
+  press.key == "Backspace" and is_plain_press(press)
+}
+
+// The browser mustn't act on these either. A held Enter would answer window after window, and a
+// held letter may start a search.
+pub fn is_held_answer(press: KeyEvent) -> Bool {
+  press.repeat and (press.key == "Enter" or answer_typed(press.key) is not none)
+}
+
+fn is_plain_press(press: KeyEvent) -> Bool {
+  not (press.repeat or press.ctrl or press.alt or press.meta)
+}
+
+table answer_typed(key: Str) -> Bool? {
+  "y" or "Y" => true
+  "n" or "N" => false
+  else       => none
 }
 
 table answer_at(place: Str) -> Bool? {

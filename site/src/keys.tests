@@ -35,3 +35,14 @@ test "in any other place, only y and n answer" {
     expect (answer_of(KeyEvent { key, code: "KeyZ" }) is not none) == (layout is :us | :us_capitals)
   }
 }
+
+test "a held y, n or Enter is kept from the browser, and no other press is" {
+  for key in ["y", "Y", "n", "N", "Enter"] {
+    expect is_held_answer(KeyEvent { key, code: "KeyZ", repeat: true })
+    expect not is_held_answer(KeyEvent { key, code: "KeyZ" })
+  }
+
+  for key in ["н", "Backspace", "Tab"] {
+    expect not is_held_answer(KeyEvent { key, code: "KeyY", repeat: true })
+  }
+}
