@@ -106,7 +106,7 @@ fn Comparison.counted(self, hue: Hue) -> Limit { @of(hue).limit else (10 * brigh
 pub fn Comparison.explanation(self) -> Text {
   match @headline() {
     :cannot_compare => Hue.all.filter(hue => @is_obstacle(hue)).map(hue => @reason(hue)).join(" ")
-    :lost_first(hue) if @of(hue).limit is none and @of(hue).tally.beats_chance() => "You told {hue.name} bows from cloud, but didn't see even the strongest reliably enough for a limit. "
+    :lost_first(hue) if @of(hue).limit is none and @of(hue).tally.found_enough() => "You told {hue.name} bows from cloud, but didn't see even the strongest reliably enough for a limit. "
       + "You reliably saw both other colors at a strength of 16 or less."
     :lost_first(hue) if @of(hue).limit is none => "You found too few {hue.name} bows to measure, but reliably saw both other colors at a strength of 16 or less."
     :lost_first(hue) => "To see it reliably, you needed {hue.name} at least 1.5 times as strong as either other color."
@@ -132,7 +132,7 @@ fn Comparison.reason(self, hue: Hue) -> Text {
   why = match verdict {
     :eager => "you said yes to a third or more of its empty windows"
     :unclear => "you couldn't reliably tell its bows from cloud"
-    :cautious if @of(hue).tally.beats_chance() =>
+    :cautious if @of(hue).tally.found_enough() =>
       "you told its bows from cloud, but didn't see even the strongest reliably enough for a limit"
     :cautious => "you found too few of its bows to measure"
     :sharp | :steady => panic("a color that was measured is no obstacle")

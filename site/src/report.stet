@@ -67,7 +67,7 @@ view Summary(result: Assessment, hue: Hue?, children: view()) {
     <div class="stack">
       <hgroup>
         children()
-        <p>{meaning_of(result.verdict, result.tally.imagined, result.tally.beats_chance())}</p>
+        <p>{meaning_of(result.verdict, result.tally.imagined, result.tally.found_enough())}</p>
       </hgroup>
       <Figures result={result} color={hue?.name else "color"}/>
     </div>
@@ -75,7 +75,7 @@ view Summary(result: Assessment, hue: Hue?, children: view()) {
   </section>
 }
 
-table meaning_of(verdict: Verdict, imagined: Size, beats_chance: Bool) -> Str {
+table meaning_of(verdict: Verdict, imagined: Size, found_enough: Bool) -> Str {
   :sharp    | 0 | _     => "You found very faint bows, and knew an empty sky when you saw one. That's seeing, and not wishing."
   :sharp    | _ | _     => "You found very faint bows. Empty sky fooled you too, and that cost you some of your score."
   :steady   | _ | _     => "You told bows from empty sky far better than guessing would. A darker room may take you further."

@@ -63,7 +63,7 @@ test "every sentence of an explanation is true, whatever was found and imagined"
     for imagined in 0..=20 {
       result = assessment_with(found, imagined)
       verdicts.add(result.verdict)
-      for sentence in meaning_of(result.verdict, imagined, result.tally.beats_chance()).split('.') {
+      for sentence in meaning_of(result.verdict, imagined, result.tally.found_enough()).split('.') {
         if not sentence.is_blank() and not is_true_of(result, sentence.trim()) {
           untrue.add(sentence.trim())
         }

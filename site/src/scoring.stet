@@ -32,7 +32,7 @@ pub table Verdict | title: Str {
 pub data Tally { found: Size, missed: Size, imagined: Size, dismissed: Size }
 
 // Whether enough bows were found to measure. A limit also takes a strength that was seen reliably.
-pub fn Tally.beats_chance(self) -> Bool { @found - @imagined >= lead_over_chance }
+pub fn Tally.found_enough(self) -> Bool { @found - @imagined >= lead_over_chance }
 
 // `limit` is the faintest bow that was reliably seen, or none if the answers show no such bow.
 pub data Assessment { tally: Tally, limit: Limit?, score: Score, verdict: Verdict }
@@ -75,23 +75,20 @@ pub fn assess(round: Round) -> Assessment {
     answers.count(answer => answer.outcome == :found and 10 * answer.strength <= limit) >= 2
   }
 
-  // Nor can saying yes to every window that faint. Among those, a bow got a yes more often than an
-  // empty window did.
-  claim if result.limit is some(limit) {
-    answers.any(answer => 10 * answer.strength <= limit and not answer.outcome.said_yes)
-  }
-
+  // Nor can saying yes to every window that faint.
   claim if result.limit is some(limit) { beats_guessing(answers, limit) }
 
   proof half_were_bows(round)
   proof tally_adds_up(round.answers)
   tally = tally_of(round.answers)
-  limit = if tally.beats_chance() { limit_of(round.answers) } else { none }
+  limit = if tally.found_enough() { limit_of(round.answers) } else { none }
 
   score = if limit is some(faintest) { score_of(faintest, tally.imagined) } else { 0 }
   Assessment { tally, limit, score, verdict: verdict_of(tally, limit, score) }
 }
 
+// Among the windows as faint as `limit`, a bow got a yes more often than an empty window did. So at
+// least one of them got a no.
 spec fn beats_guessing(answers: [Answer], limit: Limit) -> Bool {
   faint = answers.filter(answer => 10 * answer.strength <= limit)
   found = faint.count(answer => answer.outcome == :found)
@@ -122,7 +119,6 @@ proof fn tally_adds_up(answers: [Answer]) {
 fn limit_of(answers: [Answer]) -> Limit? {
   claim if result is some(limit) {
     answers.count(answer => answer.outcome == :found and 10 * answer.strength <= limit) >= 2
-      and answers.any(answer => 10 * answer.strength <= limit and not answer.outcome.said_yes)
       and beats_guessing(answers, limit)
   }
 
