@@ -2,18 +2,12 @@
 import ./round { Answer, window_count }
 import ./scoring { Limit }
 import ./staircase { Outcome, brightest }
+import ./wording
 
 const left = 40.0
 const right = 590.0
 const top = 14.0
 const bottom = 194.0
-
-pub table label_of(outcome: Outcome) -> Str {
-  :found     => "Found"
-  :missed    => "Missed"
-  :imagined  => "Imagined"
-  :dismissed => "Empty"
-}
 
 fn x_of(number: Int) -> F64 {
   (left + (right - left) * F64(number) / F64(window_count - 1)).round_to(1)
@@ -53,7 +47,7 @@ pub view Chart(answers: [Answer], limit: Limit?) {
     </svg>
     <ul class="legend">
       for outcome in Outcome.all {
-        <li><span class="dot is-{outcome.name}"></span>{label_of(outcome)}</li>
+        <li><span class="dot is-{outcome.name}"></span>{wording.label_of(outcome)}</li>
       }
       if limit is not none { <li><span class="dash"></span>"Your limit"</li> }
     </ul>

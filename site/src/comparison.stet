@@ -6,6 +6,14 @@ import ./turns
 
 pub data Comparison { red: Assessment, green: Assessment, blue: Assessment }
 
+// Which color is lost first, or why none is named.
+pub type Ruling =
+  | obstacles(List<Hue>)  // These colors keep the three from being compared.
+  | lost_first(Hue)
+  | none_missed(Hue)  // This color's limit stands out, but all of its bows were found.
+  | too_close
+
+// A ruling without its reasons, which is what the logbook stores.
 pub type Headline = cannot_compare | lost_first(Hue) | none_clearly_first
 
 pub fn Headline.title(self) -> Text {
@@ -77,12 +85,22 @@ pub fn Comparison.headline(self) -> Headline {
   claim (result == :lost_first(:blue))
     == (is_comparable and 10 * blue >= 15 * max(red, green) and @blue.tally.missed > 0)
 
-  if Hue.all.any(hue => @is_obstacle(hue)) { return :cannot_compare }
+  match @ruling() {
+    :obstacles(_) => :cannot_compare
+    :lost_first(hue) => :lost_first(hue)
+    :none_missed(_) | :too_close => :none_clearly_first
+  }
+}
+
+pub fn Comparison.ruling(self) -> Ruling {
+  obstacles = Hue.all.filter(hue => @is_obstacle(hue))
+  if not obstacles.is_empty() { return :obstacles(obstacles) }
   for hue in Hue.all {
-    if @stands_out(hue) and @of(hue).tally.missed > 0 { return :lost_first(hue) }
+    if not @stands_out(hue) { continue }
+    return if @of(hue).tally.missed > 0 { :lost_first(hue) } else { :none_missed(hue) }
   }
 
-  :none_clearly_first
+  :too_close
 }
 
 // Whether this color's limit is at least 1.5 times each of the others. A shuffle with few faint
@@ -103,40 +121,6 @@ fn Comparison.is_obstacle(self, hue: Hue) -> Bool {
 // A color that's too cautious to tell has no limit, and counts as the brightest bow.
 fn Comparison.counted(self, hue: Hue) -> Limit { @of(hue).limit else (10 * brightest) }
 
-pub fn Comparison.explanation(self) -> Text {
-  match @headline() {
-    :cannot_compare => Hue.all.filter(hue => @is_obstacle(hue)).map(hue => @reason(hue)).join(" ")
-    :lost_first(hue) if @of(hue).limit is none and @of(hue).tally.found_enough() => "You told {hue.name} bows from cloud, but didn't see even the strongest reliably enough for a limit. "
-      + "You reliably saw both other colors at a strength of 16 or less."
-    :lost_first(hue) if @of(hue).limit is none => "You found too few {hue.name} bows to measure, but reliably saw both other colors at a strength of 16 or less."
-    :lost_first(hue) => "To see it reliably, you needed {hue.name} at least 1.5 times as strong as either other color."
-    :none_clearly_first => {
-      if Hue.all.first_where(it => @stands_out(it)) is some(hue) {
-        return "{hue.title} has the highest limit, but you missed none of the {hue.name} bows, so no color is named."
-      }
-
-      var text = "No limit is at least 1.5 times both of the others."
-      for hue in Hue.all {
-        if @of(hue).limit is none {
-          text += " {hue.title} wasn't measured, and counts as the strongest bow."
-        }
-      }
-
-      text
-    }
-  }
-}
-
-fn Comparison.reason(self, hue: Hue) -> Text {
-  verdict = @of(hue).verdict
-  why = match verdict {
-    :eager => "you said yes to a third or more of its empty windows"
-    :unclear => "you couldn't reliably tell its bows from cloud"
-    :cautious if @of(hue).tally.found_enough() =>
-      "you told its bows from cloud, but didn't see even the strongest reliably enough for a limit"
-    :cautious => "you found too few of its bows to measure"
-    :sharp | :steady => panic("a color that was measured is no obstacle")
-  }
-
-  "{hue.title} was “{verdict.title}”, since {why}."
-}
+// A color with no limit stands out only if the brightest bow is 1.5 times each of the other limits.
+// So neither of those is more than this strength, which is 16.
+pub const most_beside_unmeasured = 2 * brightest / 3

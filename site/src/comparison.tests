@@ -1,5 +1,6 @@
 import ./helpers { color_answers }
 import ./scoring { Tally, Verdict }
+import ./wording { explanation_of }
 
 fn given(verdict: Verdict, limit: Limit? = none) -> Assessment {
   Assessment {
@@ -39,30 +40,30 @@ test headline_for {
 test "one color that's eager or lost in the cloud is the reason, even if it has a limit" {
   eager = Comparison { ..with_limits(40, 30, each(60, 0)), green: given(:eager, limit: 30) }
   expect eager.headline() == :cannot_compare
-  expect eager.explanation()
+  expect explanation_of(eager)
     == "Green was “Eager guessing”, since you said yes to a third or more of its empty windows."
 
   lost = Comparison { ..with_limits(40, 30, 60), red: given(:unclear) }
   expect lost.headline() == :cannot_compare
-  expect lost.explanation()
+  expect explanation_of(lost)
     == "Red was “Lost in the cloud”, since you couldn't reliably tell its bows from cloud."
 }
 
 test "every color that stands in the way is named, and no other" {
-  expect with_limits(0, 30, 0).explanation()
+  expect explanation_of(with_limits(0, 30, 0))
     == "Red was “Too cautious to tell”, since you found too few of its bows to measure. "
       + "Blue was “Too cautious to tell”, since you found too few of its bows to measure."
 
   all_three = Comparison { ..with_limits(0, 30, 0), green: given(:unclear) }
-  expect Hue.all.all(hue => all_three.explanation().contains("{hue.title} was"))
+  expect Hue.all.all(hue => explanation_of(all_three).contains("{hue.title} was"))
 }
 
 test "a color that wasn't measured isn't given a figure" {
-  expect with_limits(160, 30, 0).explanation()
+  expect explanation_of(with_limits(160, 30, 0))
     == "You found too few blue bows to measure, but reliably saw both other colors at a strength of 16 or less."
-  expect with_limits(161, 30, 0).explanation()
+  expect explanation_of(with_limits(161, 30, 0))
     == "No limit is at least 1.5 times both of the others. Blue wasn't measured, and counts as the strongest bow."
-  expect with_limits(40, 30, 59).explanation()
+  expect explanation_of(with_limits(40, 30, 59))
     == "No limit is at least 1.5 times both of the others."
 }
 
@@ -136,7 +137,7 @@ test "getting all 120 windows right names no color, though one's shuffle gave it
   }
 
   expect result.headline() == :none_clearly_first
-  expect result.explanation()
+  expect explanation_of(result)
     == "{unlucky.title} has the highest limit, but you missed none of the {unlucky.name} bows, so no color is named."
 }
 

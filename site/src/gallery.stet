@@ -2,14 +2,13 @@
 import widgets/dialog { Dialog }
 import ./background
 import ./canvas { Pane }
-import ./chart
 import ./evidence { Evidence }
 import ./porthole { Porthole }
 import ./round { Answer }
 import ./spectrum { Hue }
-import ./staircase { Outcome }
 import ./turns
 import ./watch
+import ./wording
 
 pub view Gallery(boost: Int) {
   <section class="stack">
@@ -51,7 +50,7 @@ view Tile(number: Int, hue: Hue?, answer: Answer, boost: Int) {
 
   <button
     class="plain tile is-{answer.outcome.name}"
-    aria-label="Window {number + 1}: {chart.label_of(answer.outcome)}"
+    aria-label="Window {number + 1}: {wording.label_of(answer.outcome)}"
     on.click={@is_open = true}
   >
     <span class="layers">
@@ -60,7 +59,7 @@ view Tile(number: Int, hue: Hue?, answer: Answer, boost: Int) {
         <Pane pixels={evidence.boosted} class="boosted" style.opacity="{boost}%"/>
       }
     </span>
-    <span class="caption"><span class="dot"></span>{chart.label_of(answer.outcome)}</span>
+    <span class="caption"><span class="dot"></span>{wording.label_of(answer.outcome)}</span>
   </button>
   if @is_open and @evidence is some(evidence) {
     <CloseUp
@@ -86,7 +85,9 @@ view CloseUp(number: Int, hue: Hue?, answer: Answer, evidence: Evidence, on.clos
       <h2>
         "Window {number + 1}" if hue is some(only) { ", for {only.name}" }
       </h2>
-      <p>"{story_of(answer.outcome)} {facts_of(answer, evidence.changed_pixels)}"</p>
+      <p>
+        "{wording.story_of(answer.outcome)} {wording.facts_of(answer, evidence.changed_pixels)}"
+      </p>
     </hgroup>
     <div class="triptych">
       <Exhibit caption="The plain sky" pixels={evidence.plain}/>
@@ -102,16 +103,4 @@ view Exhibit(caption: Str, pixels: List<u8>) {
     <Pane pixels={pixels} role="img" aria-label={caption}/>
     <figcaption>{caption}</figcaption>
   </figure>
-}
-
-table story_of(outcome: Outcome) -> Str {
-  :found     => "You said there was a bow, and there was."
-  :missed    => "You said it was only cloud, but there was a bow."
-  :imagined  => "You said there was a bow, but it was only cloud."
-  :dismissed => "You said it was only cloud, and it was."
-}
-
-fn facts_of(answer: Answer, changed_pixels: Int) -> Text {
-  count = "{changed_pixels.with_commas()} pixels differ from the plain sky"
-  if answer.bow() is some(strength) { "{count}, by at most {strength} in 255." } else { "{count}." }
 }

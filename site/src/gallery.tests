@@ -3,6 +3,7 @@ import ./helpers {
   at_color_report, at_first_window, color_answers, color_in, color_on_page, expect_words_in_sight,
   kept_colors, kept_usual, open_kept, play_well, storm_of, views,
 }
+import ./staircase { Outcome }
 
 with test_tabs
 
@@ -93,7 +94,7 @@ test "a color watch's 120 windows are grouped by color, and each bow is boosted 
   for channel, hue in Hue.all {
     answers = turns.round_of(7, hue, said_yes).answers
     labels = List.filled_by(40, turn => {
-      "Window {3 * turn + channel + 1}: {chart.label_of(answers[turn].outcome)}"
+      "Window {3 * turn + channel + 1}: {wording.label_of(answers[turn].outcome)}"
     })
 
     for turn, label in labels {

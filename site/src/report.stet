@@ -5,10 +5,11 @@ import ./comparison { Comparison }
 import ./gallery { Gallery }
 import ./logbook { Logbook, Result }
 import ./round { bow_count }
-import ./scoring { Assessment, Verdict }
+import ./scoring { Assessment }
 import ./spectrum { Hue }
 import ./unveiling { Unveiling }
 import ./watch
+import ./wording
 
 pub view Report(result: Result) {
   var boost = 100
@@ -56,7 +57,7 @@ pub view Report(result: Result) {
 view Headline(colors: Comparison) {
   <hgroup class="headline">
     <h2 class="verdict" tabindex="-1" autofocus>{colors.headline().title()}</h2>
-    <p>{colors.explanation()}</p>
+    <p>{wording.explanation_of(colors)}</p>
     <p class="aside">"The result depends on your screen, and isn't a test for color blindness."</p>
   </hgroup>
 }
@@ -67,23 +68,12 @@ view Summary(result: Assessment, hue: Hue?, children: view()) {
     <div class="stack">
       <hgroup>
         children()
-        <p>{meaning_of(result.verdict, result.tally.imagined, result.tally.found_enough())}</p>
+        <p>{wording.meaning_of(result)}</p>
       </hgroup>
       <Figures result={result} color={hue?.name else "color"}/>
     </div>
     <Chart answers={watch.answers_in(hue)} limit={result.limit}/>
   </section>
-}
-
-table meaning_of(verdict: Verdict, imagined: Size, found_enough: Bool) -> Str {
-  :sharp    | 0 | _     => "You found very faint bows, and knew an empty sky when you saw one. That's seeing, and not wishing."
-  :sharp    | _ | _     => "You found very faint bows. Empty sky fooled you too, and that cost you some of your score."
-  :steady   | _ | _     => "You told bows from empty sky far better than guessing would. A darker room may take you further."
-  :eager    | _ | _     => "You said yes to a third or more of the empty windows, so your yes tells little. Next time, wait until you see the curve."
-  :cautious | _ | true  => "You told bows from cloud, but didn't see even the strongest reliably enough for a limit. Try a brighter screen or a darker room."
-  :cautious | 0 | false => "Empty sky didn't fool you, but you found too few bows to measure. Next time, say yes to a faint one."
-  :cautious | _ | false => "Empty sky fooled you only once, but you found too few bows to measure. Next time, say yes to a faint one."
-  :unclear  | _ | _     => "Your answers show no strength at which you could reliably tell a bow from cloud. Try a brighter screen, and take your time."
 }
 
 view Figures(result: Assessment, color: Str) {

@@ -1,12 +1,13 @@
 import test_tabs { BrowserTab, css, wait }
 import ./arcs
 import ./helpers {
-  assessment_with, at_color_report, at_first_window, color_answers, color_in, color_on_page,
-  expect_report_kept, finish_watch, kept_colors, kept_usual, open_first_window, open_kept, play,
-  play_well, press_at, spot_in, start_another_storm, storm_of, wait_out,
+  at_color_report, at_first_window, color_answers, color_in, color_on_page, expect_report_kept,
+  finish_watch, kept_colors, kept_usual, open_first_window, open_kept, play, play_well, press_at,
+  spot_in, start_another_storm, storm_of, wait_out,
 }
 import ./panorama
 import ./turns
+import ./wording { expected_words }
 
 with test_tabs
 
@@ -15,92 +16,11 @@ fn figures(tab: BrowserTab) -> List<Text> { tab.texts(css(".figures dd")) }
 // The verdict and its explanation, as they're read together.
 fn verdict(tab: BrowserTab) -> Text { tab.texts(css(".summary hgroup")).join("") }
 
-// These are for a watcher who imagined no bows, unless the verdict needs some.
-table wording(verdict: Verdict) -> Str {
-  :sharp    => "Sharp sight You found very faint bows, and knew an empty sky when you saw one. That's seeing, and not wishing."
-  :steady   => "Steady sight You told bows from empty sky far better than guessing would. A darker room may take you further."
-  :eager    => "Eager guessing You said yes to a third or more of the empty windows, so your yes tells little. Next time, wait until you see the curve."
-  :cautious => "Too cautious to tell Empty sky didn't fool you, but you found too few bows to measure. Next time, say yes to a faint one."
-  :unclear  => "Lost in the cloud Your answers show no strength at which you could reliably tell a bow from cloud. Try a brighter screen, and take your time."
-}
-
-test "each verdict has its own explanation" {
-  for given in Verdict.all {
-    expect "{given.title} {meaning_of(given, 0, given is :sharp | :steady)}" == wording(given)
-  }
-}
-
-// What has to be so for the report to say each sentence. Other advice is always allowed.
-fn is_true_of(result: Assessment, sentence: Str) -> Bool {
-  (found, imagined) = (result.tally.found, result.tally.imagined)
-  is_very_faint = result.limit is some(limit) and limit < 50
-  match sentence {
-    "You found very faint bows, and knew an empty sky when you saw one" =>
-      is_very_faint and imagined == 0
-    "That's seeing, and not wishing" => result.limit is not none and imagined == 0
-    "You found very faint bows" => is_very_faint
-    "Empty sky fooled you too, and that cost you some of your score" => imagined > 0
-    "Empty sky fooled you only once, but you found too few bows to measure" =>
-      found - imagined < 7 and imagined == 1
-    "You told bows from empty sky far better than guessing would" => found - imagined >= 7
-    "You said yes to a third or more of the empty windows, so your yes tells little" =>
-      3 * imagined >= 20
-    "Empty sky didn't fool you, but you found too few bows to measure" =>
-      found - imagined < 7 and imagined == 0
-    "Your answers show no strength at which you could reliably tell a bow from cloud" =>
-      result.limit is none
-    "You told bows from cloud, but didn't see even the strongest reliably enough for a limit" =>
-      found - imagined >= 7 and result.limit is none
-    "Next time, say yes to a faint one" => found - imagined < 7
-    else =>
-      ["Next time, ", "Try a ", "A darker room may "].any(start => sentence.starts_with(start))
-  }
-}
-
-test "every sentence of an explanation is true, whatever was found and imagined" {
-  var verdicts = Set<Verdict>(), untrue = Set<Text>()
-  for found in 0..=20 {
-    for imagined in 0..=20 {
-      result = assessment_with(found, imagined)
-      verdicts.add(result.verdict)
-      for sentence in meaning_of(result.verdict, imagined, result.tally.found_enough()).split('.') {
-        if not sentence.is_blank() and not is_true_of(result, sentence.trim()) {
-          untrue.add(sentence.trim())
-        }
-      }
-    }
-  }
-
-  expect untrue == Set()
-  expect verdicts.size == Verdict.all.size
-}
-
-test "a headline says that too few of a color's bows were found only if that's so" {
-  others = [assessment_with(20, 0), assessment_with(20, 20), assessment_with(0, 0)]
-  var untrue = Set<Text>(), is_tried = false
-  for found in 0..=20 {
-    for imagined in 0..=20 {
-      if found - imagined < 7 { continue }
-      red = assessment_with(found, imagined)
-      if red.verdict == :cautious { is_tried = true }
-      for green in others {
-        for sentence in Comparison { red, green, blue: others[0] }.explanation().split('.') {
-          if sentence.lower_ascii().contains("red ") and sentence.contains("too few") {
-            untrue.add(sentence.trim())
-          }
-        }
-      }
-    }
-  }
-
-  expect untrue == Set() and is_tried
-}
-
 test "a watcher who is never fooled but sees only strong bows is steady, and is told why" {
   set_time_limit(120s)
   tab = at_first_window()
   _ = play(tab, (_, strength) => strength >= 9)
-  expect verdict(tab) == wording(:steady)
+  expect verdict(tab) == expected_words(:steady)
 
   // 20 + 80 × ln(24 / 9) / ln(24) is 45.
   expect figures(tab)[..2] == ["9.0 parts in 255", "45 of 100"]
@@ -135,7 +55,7 @@ test "saying yes to everything scores nothing, and another storm starts afresh" 
   first_storm = storm_of(tab)
   _ = play(tab, (_, _) => true)
   expect tab.texts(css(".verdict")) == ["Eager guessing"]
-  expect verdict(tab) == wording(:eager)
+  expect verdict(tab) == expected_words(:eager)
   expect figures(tab) == ["Not measured", "0 of 100", "20 of 20", "20 in 20 empty windows"]
   expect tab.count(css(".limit")) == 0
 
@@ -157,7 +77,7 @@ test "saying yes to everything scores nothing, and another storm starts afresh" 
   // These answers are right only if the bows come in the new storm's own order.
   _ = play(tab, (_, strength) => strength > 0)
   expect figures(tab)[2..] == ["20 of 20", "0 in 20 empty windows"]
-  expect verdict(tab) == wording(:sharp)
+  expect verdict(tab) == expected_words(:sharp)
   expect tab.texts(css("tbody tr")).size == 2
 }
 
@@ -203,8 +123,11 @@ test "each color has its own verdict, figures and chart, and there's no overall 
   expect headline(tab)
     == "You lose blue first "
       + "To see it reliably, you needed blue at least 1.5 times as strong as either other color. {caution}"
-  expect tab.texts(css(".summary hgroup"))
-    == ["Red: {wording(:sharp)}", "Green: {wording(:sharp)}", "Blue: {wording(:steady)}"]
+  expect tab.texts(css(".summary hgroup")) == [
+    "Red: {expected_words(:sharp)}",
+    "Green: {expected_words(:sharp)}",
+    "Blue: {expected_words(:steady)}",
+  ]
   expect figures(tab).size == 12
 
   for i, (limit, score, height) in [("4.0", 65, 115.5), ("3.0", 72, 131.8), ("6.0", 55, 92.5)] {
