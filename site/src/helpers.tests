@@ -33,6 +33,15 @@ pub const opening = "Where does a rainbow end?"
 // The numbers in the logbook, from its top.
 pub fn logged(tab: BrowserTab) -> List<Text> { tab.texts(css("tbody tr > :first-child")) }
 
+pub fn figures_shown(tab: BrowserTab) -> List<Text> { tab.texts(css(".figures dd")) }
+
+// The verdict and its explanation, as they're read together.
+pub fn verdict_words(tab: BrowserTab) -> Text { tab.texts(css(".summary hgroup")).join("") }
+
+pub fn headline_words(tab: BrowserTab) -> Text { tab.texts(css(".headline")).join("") }
+
+pub const caution = "The result depends on your screen, and isn't a test for color blindness."
+
 pub fn mark_bows(tab: BrowserTab, inner: Int, outer: Int) {
   tab.click("Follow the bows")
   tab.type("Place on the inner bow", "{inner}")
@@ -40,6 +49,9 @@ pub fn mark_bows(tab: BrowserTab, inner: Int, outer: Int) {
   tab.type("Place on the outer bow", "{outer}")
   tab.click("It ends here")
 }
+
+// Where the bow that's being followed is marked.
+pub fn place_shown(tab: BrowserTab) -> Text { tab.texts(css("output")).join("") }
 
 pub fn open_first_window(tab: BrowserTab) {
   tab.click("Open the first window")
