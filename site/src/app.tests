@@ -1,7 +1,7 @@
 import test_tabs { css, open_tab, wait }
 import ./helpers {
-  at_first_window, expect_drawn, mark_bows, open_first_window, reply, start_another_storm, storm_of,
-  wait_out,
+  at_first_window, expect_drawn, finish_watch, mark_bows, open_first_window, reply,
+  start_another_storm, storm_of,
 }
 import ./panorama
 
@@ -76,7 +76,7 @@ test "giving up is offered, and leaving is questioned, from the first mark until
   expect tab.browser_messages().has("Leave site?") == stop.is_unsaved
 }
 
-test "every screen fits a phone, and a double tap on the last window doesn't lose the report" {
+test "every screen fits a phone" {
   set_time_limit(120s)
   tab = open_tab("/")
   tab.resize(360, 640)
@@ -89,13 +89,8 @@ test "every screen fits a phone, and a double tap on the last window doesn't los
   button = tab.bounding_box("Only cloud")
   expect button.y + button.height <= 640.0
 
-  // The report's button turns up just where the finger is.
-  for _ in 0..39 { reply(tab, false) }
-  tab.click("Only cloud")
-  wait_out(:pause)
-  expect tab.is_disabled("Another storm")
-  wait_out(:settling)
-  expect tab.is_enabled("Another storm") and tab.is_visible("Too cautious to tell")
+  finish_watch(tab, [false; 40])
+  expect tab.is_visible("Too cautious to tell")
   expect not tab.overflows_horizontally(css("html"))
 }
 

@@ -122,14 +122,6 @@ test "a color watch's 120 windows are grouped by color, and each bow is boosted 
   }
 }
 
-test "on an upright phone, a close-up opens at its words" {
-  set_time_limit(120s)
-  tab = open_kept(kept_usual("report", [false; 40]), size: (390, 664), has_touch: true)
-  tab.tap(css("li:first-child > .tile"))
-  wait(1s)
-  expect_words_in_sight(tab, "dialog", 664)
-}
-
 test "in every view a close-up opens at its words, and closing it leaves the report where it was" {
   set_time_limit(400s)
   (kept, last) =
@@ -141,7 +133,13 @@ test "in every view a close-up opens at its words, and closing it leaves the rep
       tile = css(".tile[aria-label^='Window {number}:']")
       tab.hover(tile)
       before = tab.bounding_box(css(".report"))
-      tab.click(tile)
+      if number == 1 {
+        tab.tap(tile)
+        wait(1s)
+      } else {
+        tab.click(tile)
+      }
+
       expect_words_in_sight(tab, "dialog", height)
       if way_out == "Close" { tab.click(way_out) } else { tab.press(way_out) }
       expect tab.count(css("dialog")) == 0 and tab.bounding_box(css(".report")) == before

@@ -308,18 +308,6 @@ test "both briefings tell how to take back an answer" {
   expect tab.has_text(css(".looking hgroup"), "press “Take back” or Backspace")
 }
 
-test "on a phone held sideways, a usual watch's briefing opens at its words" {
-  tab = open_kept(none, size: (844, 390), has_touch: true)
-  mark_bows(tab, 80, 60)
-  expect_words_in_sight(tab, "main", 390)
-}
-
-test "on a phone held sideways, a color watch's briefing opens at its words" {
-  tab = open_kept(none, size: (667, 320), has_touch: true)
-  tab.click("Start a color watch")
-  expect_words_in_sight(tab, "main", 320)
-}
-
 test "in every view a briefing opens at its words, however the page was scrolled, and Enter goes on" {
   set_time_limit(400s)
   ((width, height), kind) = (each(views), each(turns.Kind.all))

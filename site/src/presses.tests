@@ -2,8 +2,8 @@
 import test_tabs { BoundingBox, BrowserTab, css, wait }
 import ./arcs { Degrees }
 import ./helpers {
-  Spot, expect_report_kept, kept_usual, open_kept, opening, place_shown, press_at, spot_in, views,
-  wait_out,
+  Spot, expect_report_kept, kept_usual, open_kept, opening, place_shown, press_at, spot_in,
+  storm_of, views, wait_out,
 }
 import ./progress { Progress }
 
@@ -125,6 +125,21 @@ test "a second press anywhere on any button leaves the marks as the first did, i
   }
 
   expect harmful == [] and tried > 0
+}
+
+test "a double tap on the last window doesn't lose the report" {
+  set_time_limit(120s)
+  tab = open_kept(kept_usual("looking", [false; 39]), size: (360, 640), has_touch: true)
+  spot = spot_in(tab, "Only cloud")
+  for _ in 0..2 { press_at(tab, spot) }
+
+  // On a phone the report's button turns up near the finger, so it takes no tap while it settles.
+  wait_out(:pause)
+  expect tab.is_disabled("Another storm")
+  press_at(tab, spot_in(tab, "Another storm"))
+  wait_out(:settling)
+  expect tab.is_enabled("Another storm") and tab.is_visible("Too cautious to tell")
+  expect tab.count(css("dialog")) == 0 and storm_of(tab) == 7
 }
 
 test "a late tap on \"Take back\" leaves the report" {
