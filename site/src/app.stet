@@ -26,7 +26,7 @@ table Part  | label: Str {
   revealing | "Reveal"
 }
 
-live parts = Part.all.filter(part => part != :following or watch.kind == :usual)
+live parts = Part.all.filter(part => part != :following or watch.kind.has_marks)
 
 live current_part: Part? = match watch.phase {
   :welcome => none

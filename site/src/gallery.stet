@@ -1,4 +1,4 @@
-// Every window of the round with its contrast boosted, and a closer look at any one of them.
+// Every window of the watch with its contrast boosted, and a closer look at any one of them.
 import widgets/dialog { Dialog }
 import ./background
 import ./canvas { Pane }
@@ -15,19 +15,16 @@ pub view Gallery(boost: Int) {
     <hgroup>
       <h2>"Your windows"</h2>
       <p>
-        if watch.kind == :colors {
+        // A report with marks has just said this, of the wide sky.
+        if not watch.kind.has_marks {
           "Each pixel's difference from the plain sky has been multiplied. "
         }
         "The same boost finds nothing at all in an empty window. Choose any of them for a closer look."
       </p>
     </hgroup>
-    if watch.kind == :usual {
-      <Tiles hue={none} boost={boost}/>
-    } else {
-      for hue in Hue.all {
-        <h3 class="group">{hue.title}</h3>
-        <Tiles hue={hue} boost={boost}/>
-      }
+    for turn, hue in watch.kind.hues() key turn {
+      if hue is some(only) { <h3 class="group">{only.title}</h3> }
+      <Tiles hue={hue} boost={boost}/>
     }
   </section>
 }

@@ -1,10 +1,11 @@
 // Steps that the page tests share.
 import json
 import test_tabs { BoundingBox, BrowserTab, css, open_blank_tab, open_tab, wait }
+import ./kinds { Kind }
 import ./round { Round }
 import ./scoring { Assessment }
 import ./spectrum { Hue }
-import ./turns { Kind }
+import ./turns
 
 // The page's timers. A window is shut while it settles, and a new report's button is disabled. An
 // answer that pauses the watch can be taken back until the pause ends. The lengths are written out

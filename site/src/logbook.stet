@@ -4,18 +4,17 @@ import fields
 import json { Json }
 import storage
 import extra/data_table
-import ./comparison { Comparison, Headline }
-import ./scoring { Assessment, Limit, Score, Verdict }
+import ./comparison { Headline }
+import ./kinds { Result }
+import ./scoring { Limit, Score, Verdict }
 
 const most_entries = 12
 
-// What a finished watch of either kind has found.
-pub type Result = usual(Assessment) | colors(Comparison)
-
 data Colors { headline: Headline, red: Limit?, green: Limit?, blue: Limit? }
 
-// `number` counts this browser's watches, from 1. A color watch has `colors` in place of the
-// figures.
+// A watch's `Result` as it's stored, and as the table sorts it. `number` counts this browser's
+// watches, from 1. A usual watch has the next four fields, of which `limit` may be none, and a
+// color watch has `colors` in their place.
 data Entry {
   number: Int,
   verdict: Verdict? = none,
@@ -24,9 +23,11 @@ data Entry {
   imagined: Int? = none,
   colors: Colors? = none,
 }
-  where [verdict is none, score is none, imagined is none].all(
-    is_blank => is_blank == (colors is not none)
-  )
+  where if colors is none {
+    verdict is not none and score is not none and imagined is not none
+  } else {
+    verdict is none and score is none and imagined is none
+  }
 
 Entry is Json
 Entry is fields.Fields

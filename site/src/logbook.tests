@@ -3,6 +3,7 @@ import ./helpers {
   color_answers, earlier_logbook, kept_usual, logged, mark_bows, open_first_window, open_kept, play,
   play_well, reply,
 }
+import ./scoring { Assessment }
 
 test "the first watch is stored as No. 1, and its report shows no logbook" with test_tabs {
   set_time_limit(120s)

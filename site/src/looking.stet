@@ -37,18 +37,12 @@ pub view Briefing() {
       }
     </hgroup>
     <div class="examples examples-{watch.kind.name}">
-      if watch.kind == :usual {
+      for turn, hue in watch.kind.hues() key turn {
+        name = spectrum.bow_name(hue)
         <figure>
-          <Example bow={14} label="An example with a bow"/>
-          <figcaption>"A bow"</figcaption>
+          <Example bow={watch.kind.example} hue={hue} label="An example with a {name}"/>
+          <figcaption>"A {name}"</figcaption>
         </figure>
-      } else {
-        for hue in Hue.all {
-          <figure>
-            <Example bow={24} hue={hue} label="An example with a {hue.name} bow"/>
-            <figcaption>"A {hue.name} bow"</figcaption>
-          </figure>
-        }
       }
       <figure>
         <Example bow={none} label="An example with no bow"/>

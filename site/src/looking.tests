@@ -4,6 +4,7 @@ import ./helpers {
   expect_words_in_sight, is_in_sight, mark_bows, open_first_color_window, open_first_window,
   open_kept, press_answer, reply, storm_of, views, wait_almost, wait_out, wait_the_rest,
 }
+import ./kinds { Kind }
 import ./porthole { side }
 import ./turns
 
@@ -310,7 +311,7 @@ test "both briefings tell how to take back an answer" {
 
 test "in every view a briefing opens at its words, however the page was scrolled, and Enter goes on" {
   set_time_limit(400s)
-  ((width, height), kind) = (each(views), each(turns.Kind.all))
+  ((width, height), kind) = (each(views), each(Kind.all))
   tab = open_kept(none, size: (width, height), has_touch: true)
   if kind == :usual {
     mark_bows(tab, 80, 60)

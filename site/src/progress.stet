@@ -1,8 +1,9 @@
 // All that a watcher has done in one watch. Everything that's shown or measured follows from it.
 import json { Json }
 import ./arcs { Bow, Degrees }
+import ./kinds { Kind }
 import ./staircase { Strength }
-import ./turns { Kind }
+import ./turns
 
 pub const storm_count = 1_000_000
 
@@ -124,7 +125,7 @@ pub fn Progress.is_all_answered(self) -> Bool { @said_yes.size == @kind.window_c
 pub fn Progress.is_paused(self) -> Bool {
   claim result == (@can_take_back and (@kind == :usual or @said_yes.size == 120))
 
-  @can_take_back and (@kind == :usual or @is_all_answered())
+  @can_take_back and (@kind.always_pauses or @is_all_answered())
 }
 
 // The strength on the ladder, which doesn't move while the watch is paused.

@@ -3,7 +3,8 @@ import icons { Icon }
 import ./chart { Chart }
 import ./comparison { Comparison }
 import ./gallery { Gallery }
-import ./logbook { Logbook, Result }
+import ./kinds { Result }
+import ./logbook { Logbook }
 import ./round { bow_count }
 import ./scoring { Assessment }
 import ./spectrum { Hue }

@@ -5,9 +5,10 @@ import ./helpers {
   finish_watch, kept_colors, kept_usual, logged, open_kept, played_round, press_answer, reply,
   said_in, storm_of, wait_almost, wait_out, wait_the_rest,
 }
+import ./kinds { Kind }
 import ./porthole { Porthole }
 import ./round { Round }
-import ./turns { Kind }
+import ./turns
 
 with test_tabs
 

@@ -1,20 +1,8 @@
-// Which round each window of a watch belongs to. A usual watch is one round, which has no hue. A
-// color watch has a round for each color, and they take turns.
+// Which windows of a watch belong to each of its rounds. A round goes by the hue of its bows, as
+// `Kind.hues` gives it.
+import ./kinds { Kind }
 import ./round { Round }
 import ./spectrum { Hue }
-
-pub table Kind | window_count: Size {
-  usual        | round.window_count
-  colors       | 3 * round.window_count
-}
-
-// The color of a watch's window. Windows are numbered from 0.
-pub fn Kind.hue_at(self, number: Size) -> Hue? {
-  claim (result is none) == (self == :usual)
-  claim if result is some(hue) { hue.channel == number % 3 }
-
-  if self == :colors { Hue.all[number % 3] } else { none }
-}
 
 // The number in the whole watch of a round's window.
 pub fn number_of(hue: Hue?, turn: Size) -> Int {

@@ -4,14 +4,13 @@ import widgets/dialog
 import ./arcs { Degrees }
 import ./background
 import ./clouds { Sky }
-import ./comparison
 import ./kept
-import ./logbook { Result }
+import ./kinds { Result }
+import ./logbook
 import ./panorama
 import ./porthole { Porthole }
 import ./progress { Progress, storm_count }
 import ./round { Answer }
-import ./scoring
 import ./spectrum { Hue }
 import ./turns
 
@@ -46,11 +45,7 @@ pub live hue = @kind.hue_at(@window_number)
 live windows = turns.round_of(@storm, @hue, @said_yes)
 pub live waiting_pixels = Porthole(@storm, @said_yes.size).pixels(@windows.bow(), hue: @hue)
 
-pub live result: Result? = match (@phase, @kind) {
-  (:report, :usual) => :usual(scoring.assess(@windows))
-  (:report, :colors) => :colors(comparison.compare(@storm, @said_yes))
-  else => none
-}
+pub live result: Result? = if @phase == :report { @kind.result(@storm, @said_yes) } else { none }
 
 pub fn answers_in(round_hue: Hue?) -> List<Answer> {
   turns.round_of(@storm, round_hue, @said_yes).answers
@@ -94,7 +89,7 @@ task guard_unfinished_watch {
 }
 
 pub fn give_up() {
-  lost = if @kind == :usual { "marks and answers" } else { "answers" }
+  lost = if @kind.has_marks { "marks and answers" } else { "answers" }
   ask_to_start_over(Prompt {
     title: "Give up this watch?",
     detail: "Your {lost} will be lost, and nothing will go in your logbook.",
