@@ -1,6 +1,10 @@
 @import "stet/look";
 @palette { color: #e9c47a; gray: cool }
 
+/* The layouts switch at a height of 38.75rem, in four media queries below. That's the 620 pixels of
+   README.md and the tests, at a browser's usual font size of 16. A query can't read a variable, so
+   change all four together. */
+
 /* The page is always dark, since a bright surround would wash out the faintest bows. */
 :root {
   color-scheme: dark;
@@ -97,7 +101,7 @@ figcaption { margin-top: 0.6rem; text-align: center }
 .replies { display: grid; place-items: center; gap: 0.5rem 0.75rem }
 .take-back { touch-action: manipulation }
 
-@media (min-width: 640px) and (height >= 38.75rem) {
+@media (min-width: 640px) and (height >= 38.75rem) { /* 620 pixels */
   .replies { grid-template-columns: 1fr auto 1fr; width: 100% }
   .answers { grid-column: 2 }
   .take-back { justify-self: start }
@@ -202,7 +206,7 @@ dialog.close-up { width: 60rem; max-width: calc(100vw - 2rem) }
 /* A view that's too low for the buttons to go under the circle has everything beside it. The page is
    no higher than the view, so it can't be left scrolled from the briefing. */
 
-@media (min-width: 640px) and (height < 38.75rem) {
+@media (min-width: 640px) and (height < 38.75rem) { /* 620 pixels */
   .page:has(.eyepiece) {
     display: grid;
     grid-template-columns: 320px minmax(0, 21rem);
@@ -235,7 +239,7 @@ dialog.close-up { width: 60rem; max-width: calc(100vw - 2rem) }
 
 /* A small tablet has the slider beside its buttons, and shrinks the wide sky to keep them in sight. */
 
-@media (640px <= width <= 52rem) and (height >= 38.75rem) {
+@media (640px <= width <= 52rem) and (height >= 38.75rem) { /* 620 pixels */
   .page:has(.markers) {
     --sky-width: min(100% + 2rem, (100dvh - 17rem) * 1200 / 580);
 
@@ -249,7 +253,7 @@ dialog.close-up { width: 60rem; max-width: calc(100vw - 2rem) }
 /* In a view that's too low for the panel to go under the wide sky, the sky takes the room that the
    controls leave. The page is no higher than the view, so none of them can be scrolled away. */
 
-@media (min-width: 640px) and (height < 38.75rem) {
+@media (min-width: 640px) and (height < 38.75rem) { /* 620 pixels */
   .page:has(.markers) {
     --sky-width: min(100vw - 13rem, (100dvh - 6.5rem) * 1200 / 580, 1200px);
 

@@ -34,7 +34,7 @@ const in_page: Str = embed "in_page.js"
 const origin = "http://localhost/"
 
 // Ends the script as failed, which ends its browser too.
-pub fn give_up(reason: Str) -> never {
+pub fn fail_script(reason: Str) -> never {
   Console.print(reason)
   panic("a check failed")
 }
@@ -107,7 +107,9 @@ pub fn Browser.run(edit self, function: Str, arguments: [Text] = []) -> Text {
   script = "probe.{function}(...{json.encode(arguments)})"
   reply = @call("Runtime.evaluate", json.fill(`{"expression":?,"awaitPromise":true}`, script))
   if reply.get("exceptionDetails") is not none {
-    give_up("{function} threw {reply.at("result").at("description").opt_text() else reply.json()}")
+    fail_script(
+      "{function} threw {reply.at("result").at("description").opt_text() else reply.json()}"
+    )
   }
 
   reply.at("result").at("value").opt_text() else ""
@@ -159,7 +161,7 @@ pub fn Browser.screenshot(edit self, selector: Str) -> Picture {
 fn Browser.call(edit self, method: Str, params: Str = `{}`) -> json.Tree {
   id = @send(method, params, @session)
   reply = @serve_until(message => message.at("id").opt_int() == id)
-  reply.get("result") else give_up("{method} failed: {reply.json()}")
+  reply.get("result") else fail_script("{method} failed: {reply.json()}")
 }
 
 fn Browser.serve_until<E>(edit self, is_awaited: fn(json.Tree) -> Bool fails E) -> json.Tree {

@@ -2,7 +2,7 @@
 // left, though the watch has gone on since.
 import /site/src/porthole { Porthole }
 import /site/src/round { Round }
-import ./chromium { Browser, give_up }
+import ./chromium { Browser, fail_script }
 import ./watcher
 
 fn main() {
@@ -34,7 +34,7 @@ fn main() {
   if browser.run("wasCached") != "true" { panic("the browser loaded the page afresh") }
   _ = browser.run("releaseTimers")
   browser.wait_for(".toolbar button:enabled")
-  if browser.run("logbookLines") != "1" { give_up("the watch isn't in the logbook just once") }
+  if browser.run("logbookLines") != "1" { fail_script("the watch isn't in the logbook just once") }
 
   // This page is left while it asks about its report, and wakes in another watch.
   browser.click("Another storm")
@@ -43,7 +43,7 @@ fn main() {
   browser.click("Start another storm")
   open_first_window(edit browser)
   check_back_shows(edit browser, watcher.storm_of(edit browser), [])
-  if browser.count("dialog") > 0 { give_up("Back asks about a report that has gone") }
+  if browser.count("dialog") > 0 { fail_script("Back asks about a report that has gone") }
   browser.close()
 }
 
@@ -63,9 +63,15 @@ fn check_back_shows(edit browser: Browser, storm: Int, said_yes: [Bool]) {
   browser.back()
   browser.wait_for(".eyepiece:not(.shut)")
   if browser.run("wasCached") != "true" { panic("the browser loaded the page afresh") }
-  if watcher.storm_of(edit browser) != storm { give_up("Back brought a watch that was given up") }
-  if browser.count(".take-back:enabled") > 0 { give_up("Back offers to take an answer back") }
-  if browser.count(".answered") != said_yes.size { give_up("Back asks an answered window again") }
+  if watcher.storm_of(edit browser) != storm {
+    fail_script("Back brought a watch that was given up")
+  }
+
+  if browser.count(".take-back:enabled") > 0 { fail_script("Back offers to take an answer back") }
+  if browser.count(".answered") != said_yes.size {
+    fail_script("Back asks an answered window again")
+  }
+
   pixels = Porthole(storm, said_yes.size).pixels(Round.after(storm, said_yes).bow())
   watcher.check_window(edit browser, "the window after Back", ".eyepiece .pane", pixels)
 }

@@ -1,5 +1,5 @@
 // Presses the keys of other keyboard layouts. A page test can't say which place a key is in.
-import ./chromium { Browser, give_up }
+import ./chromium { Browser, fail_script }
 import ./watcher
 
 fn main() {
@@ -27,6 +27,6 @@ fn check_answers(edit browser: Browser, pressed: Str, yes: Int, no: Int) {
   browser.wait_for(".eyepiece:not(.shut)")
   given = (browser.count(".answered.yes"), browser.count(".answered:not(.yes)"))
   if given != (yes, no) {
-    give_up("after {pressed}, there are {given.0} yeses and {given.1} noes, not {yes} and {no}")
+    fail_script("after {pressed}, there are {given.0} yeses and {given.1} noes, not {yes} and {no}")
   }
 }

@@ -1,5 +1,5 @@
 // When no worker can be loaded, the page has to paint the same skies by itself.
-import ./chromium { give_up }
+import ./chromium { fail_script }
 import ./watcher
 
 fn main() {
@@ -9,7 +9,7 @@ fn main() {
   // The storm clears only once there's a sky behind it.
   browser.wait_for(".stage:has(.sky):not(:has(.rain))")
   watcher.check_sky(edit browser, storm)
-  if browser.worker_requests == 0 { give_up("the page never tried to load a worker") }
+  if browser.worker_requests == 0 { fail_script("the page never tried to load a worker") }
 
   browser.click("Follow the bows")
   watcher.mark_bows(edit browser)

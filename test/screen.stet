@@ -2,7 +2,7 @@
 // them. A page test can read a canvas, but can't tell what the styles have done to it.
 import /site/src/porthole { Porthole, side }
 import /site/src/round { Round }
-import ./chromium { Browser, give_up }
+import ./chromium { Browser, fail_script }
 import ./watcher { check_no_hint, check_window }
 
 const pane = ".eyepiece .pane"
@@ -56,7 +56,7 @@ fn look_through_windows(edit browser: Browser, storm: Int) -> Round {
       // A reload moves the focus, so these windows are compared with the first of them.
       if number == first_reloaded { first_markup.clear() }
       browser.reload()
-      if browser.run("hasOpened") == "true" { give_up("window {number + 1} came back open") }
+      if browser.run("hasOpened") == "true" { fail_script("window {number + 1} came back open") }
     }
 
     check_window(edit browser, "shut window {number + 1}", pane, shut_window)
@@ -102,12 +102,12 @@ fn look_through_windows(edit browser: Browser, storm: Int) -> Round {
 
 fn check_all_visible(edit browser: Browser) {
   element = browser.run("firstInvisible")
-  if not element.is_empty() { give_up("{element} can't be seen") }
+  if not element.is_empty() { fail_script("{element} can't be seen") }
 }
 
 fn check_repainted(edit browser: Browser) {
   lost = browser.run("lostToWipe")
   if not lost.is_empty() {
-    give_up("these canvases don't come back after a wipe: {lost}")
+    fail_script("these canvases don't come back after a wipe: {lost}")
   }
 }

@@ -6,7 +6,7 @@ import /site/src/porthole { Porthole, side }
 import /site/src/round { Answer, Round, window_count }
 import /site/src/spectrum { Hue }
 import /site/src/turns
-import ./chromium { Browser, Picture, give_up }
+import ./chromium { Browser, Picture, fail_script }
 
 // Both bows are marked here.
 const mark = 60
@@ -87,7 +87,7 @@ pub fn check_no_hint<G: Key + Copy + Owned>(
   expected = first.get_or_insert(group, markup)
   if markup == expected { return }
   new_tags = markup.split('<').list().filter(tag => not expected.contains("<{tag}"))
-  give_up("window {number + 1}'s markup differs from the first's: {new_tags.join(" ")}")
+  fail_script("window {number + 1}'s markup differs from the first's: {new_tags.join(" ")}")
 }
 
 pub fn check_tile(edit browser: Browser, storm: Int, hue: Hue?, turn: Int, answer: Answer) {
@@ -107,7 +107,7 @@ pub fn check_tile(edit browser: Browser, storm: Int, hue: Hue?, turn: Int, answe
   lift = Int(level) - window.plain.bytes[3 * (y * side + x) + channel]
   is_right = if answer.outcome.has_bow { lift > 40 } else { lift.abs() <= 3 }
   if not is_right {
-    give_up("{name} was {answer.outcome.name}, and its tile is {lift} higher")
+    fail_script("{name} was {answer.outcome.name}, and its tile is {lift} higher")
   }
 
   // A few are opened for a closer look, which isn't scaled.
@@ -144,7 +144,7 @@ fn check_screen(
   screen = browser.screenshot(selector)
   density = browser.density
   if F64(screen.bytes.size) != F64(computed.bytes.size) * density * density {
-    give_up("{what} is the wrong size, at {screen.width} across")
+    fail_script("{what} is the wrong size, at {screen.width} across")
   }
 
   sources = List.filled_by(screen.width, at => source_of(at, density))
@@ -162,7 +162,7 @@ fn check_screen(
 
     if not least <= level <= most {
       place = "({x.nearest}, {y.nearest}) on a screen of density {density}"
-      give_up("{what} has {level} at {place}, where {least} to {most} was computed")
+      fail_script("{what} has {level} at {place}, where {least} to {most} was computed")
     }
   }
 }

@@ -38,21 +38,21 @@ test "the browser asks before a watch with answers is left" {
 }
 
 // How far a watch has got, in order, and whether it holds anything that isn't in the logbook.
-table Progress | is_unsaved: Bool {
-  welcome      | false
-  unmarked     | false
-  one_mark     | true
-  briefing     | true
-  last_window  | true
-  report       | false
-  next_storm   | false
+table Milestone | is_unsaved: Bool {
+  welcome       | false
+  unmarked      | false
+  one_mark      | true
+  briefing      | true
+  last_window   | true
+  report        | false
+  next_storm    | false
 }
 
 test "giving up is offered, and leaving is questioned, from the first mark until the last answer" {
   set_time_limit(300s)
-  stop = each(Progress.all)
+  stop = each(Milestone.all)
   tab = open_tab("/")
-  for step in Progress.all[..=Int(stop)] {
+  for step in Milestone.all[..=Int(stop)] {
     match step {
       :welcome => {}
       :unmarked => tab.click("Follow the bows")

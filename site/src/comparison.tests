@@ -104,7 +104,11 @@ fn times_named(sight: F64, ratio: F64) -> [Int; 3] {
   for storm in 0..1_000 {
     weak = storm % 3
     [red, green, blue] = [0, 1, 2].map(channel => {
-      scoring.watch(3 * storm + channel, if channel == weak { ratio * sight } else { sight }, 0.05)
+      scoring.simulated_watch(
+        3 * storm + channel,
+        if channel == weak { ratio * sight } else { sight },
+        0.05,
+      )
     }) else panic("there are three colors")
 
     result = Comparison { red, green, blue }

@@ -4,7 +4,12 @@ import ./helpers { assessment_with, played_round }
 // Plays a round as someone who sees three bows in four at `sight`, and who says yes at the rate
 // `eagerness` when they see nothing and the ladder is below `guesses_below`. Their curve is
 // logistic, unlike the one that's fitted.
-pub fn watch(seed: Int, sight: F64, eagerness: F64, guesses_below: F64 = 25.0) -> Assessment {
+pub fn simulated_watch(
+  seed: Int,
+  sight: F64,
+  eagerness: F64,
+  guesses_below: F64 = 25.0,
+) -> Assessment {
   var rng = random.stream(seed, 1)
   assess(played_round(seed, round => {
     odds = 3.0 * (F64(round.bow() else 0) / sight).powi(4)
@@ -14,7 +19,7 @@ pub fn watch(seed: Int, sight: F64, eagerness: F64, guesses_below: F64 = 25.0) -
 }
 
 fn crowd(sight: F64, eagerness: F64) -> List<Assessment> {
-  List.filled_by(200, seed => watch(seed, sight, eagerness))
+  List.filled_by(200, seed => simulated_watch(seed, sight, eagerness))
 }
 
 const blind = 1e9
@@ -59,14 +64,14 @@ test "a lead of seven over chance is the least that earns a score" {
 }
 
 test "the same answer to every window scores nothing" (seed: Int) {
-  expect watch(seed, blind, 1.0) == Assessment {
+  expect simulated_watch(seed, blind, 1.0) == Assessment {
     tally: Tally { found: 20, missed: 0, imagined: 20, dismissed: 0 },
     limit: none,
     score: 0,
     verdict: :eager,
   }
 
-  expect watch(seed, blind, 0.0) == Assessment {
+  expect simulated_watch(seed, blind, 0.0) == Assessment {
     tally: Tally { found: 0, missed: 20, imagined: 0, dismissed: 20 },
     limit: none,
     score: 0,
@@ -85,7 +90,8 @@ test "the limit is close to a simulated watcher's real one" {
 
 test "guessing only once the bows are too faint to see doesn't make the limit fainter" {
   (sight, eagerness) = (each(2.0, 4.0, 8.0, 14.0), each(0.5, 0.8, 1.0))
-  results = List.filled_by(200, seed => watch(seed, sight, eagerness, guesses_below: sight))
+  results =
+    List.filled_by(200, seed => simulated_watch(seed, sight, eagerness, guesses_below: sight))
   ratios = results.filter_map(result => result.limit).map(l => F64(l) / 10.0 / sight)
   expect ratios.count(ratio => 0.66 < ratio <= 1.5) >= 140
   expect 0.85 < ratios.sorted()[ratios.size / 2] < 1.15
