@@ -7,6 +7,24 @@ import ./panorama
 
 with test_tabs
 
+test "README.md's example runs as shown" {
+  set_time_limit(120s)
+  tab = open_tab("/")
+  tab.click("Follow the bows")
+  tab.click("I can't see it")
+  wait(1s)
+  tab.click("I can't see it")
+  open_first_window(tab)
+  finish_watch(tab, [true; 40])
+  expect tab.texts(css(".verdict")) == ["Eager guessing"]
+  expect tab.texts(css(".figures > div")) == [
+    "Faintest color reliably seen Not measured",
+    "Sensitivity score 0 of 100",
+    "Bows found 20 of 20",
+    "Bows imagined 20 in 20 empty windows",
+  ]
+}
+
 test "the inner bow is drawn, with its green at the middle of the band" {
   tab = open_tab("/")
   wait(100ms)
